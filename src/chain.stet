@@ -81,13 +81,20 @@ pub table Damage | message: Str {
   target_outside | "a pointer's target is outside the image"
 }
 
+// Whether these are the page's fix-ups, and they all point into an image of this size.
+pub spec fn is_sound_chain(page: [u8], first: Slot?, fixups: [Fixup], image_size: Int) -> Bool {
+  is_chain(page, first, fixups) and every fixup in fixups { fixup.target < image_size }
+}
+
 // Reads the chain that starts at `first`.
 pub fn follow(page: [u8], first: Slot?, image_size: Int) -> List<Fixup> {
   require page.size <= max_page_size
   claim terminates
-  claim if succeeds { is_chain(page, first, result) }
-  claim if succeeds {
-    every fixup in result { fixup.target < image_size }
+  claim if succeeds { is_sound_chain(page, first, result, image_size) }
+
+  // Whatever was threaded is found again, so only a damaged chain is refused.
+  claim every threaded: [Fixup] {
+    if is_sound_chain(page, first, threaded, image_size) { succeeds and result == threaded }
   }
 
   var fixups = List<Fixup>()
@@ -101,11 +108,39 @@ pub fn follow(page: [u8], first: Slot?, image_size: Int) -> List<Fixup> {
       is_link(page, fixups[i], if i + 1 < fixups.size { fixups[i + 1].slot } else { slot })
     }
 
+    invariant every threaded: [Fixup] {
+      if is_sound_chain(page, first, threaded, image_size) {
+        fixups.size < threaded.size
+          and threaded[fixups.size].slot == slot
+          and every i in 0..fixups.size { fixups[i] == threaded[i] }
+      }
+    }
+
     if slot >= page.size / pointer_size { fail Damage.leaves_page }
     word = word_at(page, slot)
     if target_of(word) >= image_size { fail Damage.target_outside }
     fixups.push(Fixup { slot, target: target_of(word) })
     if distance_of(word) == 0 { return fixups }
     slot += distance_of(word)
+  }
+}
+
+// Whether `loaded` is the page `stored` with the base added once to the target of each fix-up.
+pub spec fn is_fixed(stored: [u8], loaded: [u8], fixups: [Fixup], base: u64) -> Bool {
+  differ_only_at(stored, loaded, fixups)
+    and every fixup in fixups { word_at(loaded, fixup.slot) == base + fixup.target }
+}
+
+// Replaces each link with the address of its target, which destroys the chain.
+pub fn fix(edit page: [u8], fixups: [Fixup], base: u64) {
+  proved require are_in_order(fixups, page.size)
+  proved require every fixup in fixups { base + fixup.target <= u64.max_value() }
+  claim is_fixed(old page, page, fixups, base)
+
+  for i, fixup in fixups {
+    invariant every j in 0..i { word_at(page, fixups[j].slot) == base + fixups[j].target }
+    invariant differ_only_at(old page, page, fixups)
+
+    page.store_le64(fixup.slot * pointer_size, base + u64(fixup.target))
   }
 }

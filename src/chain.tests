@@ -31,3 +31,9 @@ test "a damaged chain is refused" {
   expect follow(page_of([0xffff_ffff_0000_0000, 0]), 0, 16) fails :leaves_page
   expect follow(page_of([0x1_0000_000f, 16]), 0, 16) fails :target_outside
 }
+
+test "fixing turns links into addresses, and leaves a number that looks like a link" {
+  var page = page_of([0x2_0000_0010, 0x1_0000_0008, 0x1f, 0])
+  fix(edit page, follow(page, 0, 32), 0xffff_ffff_ffff_ffe0)
+  expect page == page_of([0xffff_ffff_ffff_fff0, 0x1_0000_0008, 0xffff_ffff_ffff_ffff, 0])
+}
