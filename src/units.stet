@@ -16,3 +16,6 @@ pub type Offset = Int where 0 <= it < max_image_size
 
 // Pointers are aligned, so a page is a row of slots that can each hold one.
 pub type Slot = Int where 0 <= it < max_page_size / pointer_size
+
+pub type ObjectSize = Int where 1 <= it <= max_image_size
+pub type ImageSize = Int where 0 <= it <= max_image_size

@@ -1,0 +1,125 @@
+// Chooses where each object goes, so that objects that change are kept off the others' pages.
+
+must not panic
+
+import ./units { Alignment, ImageSize, ObjectSize, Offset, PageSize, max_image_size }
+
+// The groups, in the order in which an image has them. Each begins on a new page.
+pub type Group =
+  | constant   // Read-only objects without pointers, whose pages are always shared.
+  | relocated  // Objects with pointers, whether or not they're writable.
+  | variable   // Writable objects without pointers, whose pages are shared until they're written.
+
+pub data Shape { group: Group, size: ObjectSize, alignment: Alignment }
+
+pub data Layout { offsets: List<Offset>, size: ImageSize }
+
+pub data TooLarge {}
+
+// Whether the last page of the first range of bytes comes before the page of offset `next`.
+pub spec fn ends_on_earlier_page(offset: Int, size: Int, next: Int, page_size: PageSize) -> Bool {
+  (offset + size - 1) / page_size < next / page_size
+}
+
+// Within a group, objects keep their order, so those that are declared together share pages.
+pub fn place(shapes: [Shape], page_size: PageSize) -> Layout {
+  claim if succeeds {
+    result.offsets.size == shapes.size and result.size % page_size == 0
+  }
+
+  claim if succeeds {
+    every i, shape in shapes {
+      result.offsets[i] % shape.alignment == 0 and result.offsets[i] + shape.size <= result.size
+    }
+  }
+
+  claim if succeeds {
+    every i in 0..shapes.size {
+      every j in 0..shapes.size { are_apart(shapes, result.offsets, i, j, page_size) }
+    }
+  }
+
+  var offsets = List.filled(shapes.size, Offset(0)), end: ImageSize = 0
+  for rank in 0..Group.all.size {
+    invariant offsets.size == shapes.size and end % page_size == 0
+    invariant every i, shape in shapes {
+      if Int(shape.group) < rank {
+        offsets[i] % shape.alignment == 0
+          and offsets[i] + shape.size <= end
+          and every j in 0..shapes.size { are_apart(shapes, offsets, j, i, page_size) }
+      }
+    }
+
+    end = place_group(shapes, Group.all[rank], end, edit offsets).round_up(page_size)
+  }
+
+  Layout { offsets, size: end }
+}
+
+// Whether object i ends before object j begins if it comes first in their group, and on an earlier
+// page if its group comes first.
+pub spec fn are_apart(
+  shapes: [Shape],
+  offsets: [Offset],
+  i: Int,
+  j: Int,
+  page_size: PageSize,
+) -> Bool {
+  if Int(shapes[i].group) < Int(shapes[j].group) {
+    ends_on_earlier_page(offsets[i], shapes[i].size, offsets[j], page_size)
+  } else if shapes[i].group == shapes[j].group and i < j {
+    offsets[i] + shapes[i].size <= offsets[j]
+  } else {
+    true
+  }
+}
+
+// Sets the offsets of one group's objects, from `start` on, and returns where the last one ends.
+fn place_group(
+  shapes: [Shape],
+  group: Group,
+  start: ImageSize,
+  edit offsets: [Offset],
+) -> ImageSize {
+  require offsets.size == shapes.size
+  claim if succeeds { start <= result }
+  claim if succeeds {
+    every i, shape in shapes {
+      if shape.group == group {
+        is_placed(shapes, offsets, i, start, result)
+      } else {
+        offsets[i] == (old offsets)[i]
+      }
+    }
+  }
+
+  var end = start
+  for index, shape in shapes {
+    invariant start <= end
+    invariant every i in 0..shapes.size {
+      if i < index and shapes[i].group == group {
+        is_placed(shapes, offsets, i, start, end)
+      } else {
+        offsets[i] == (old offsets)[i]
+      }
+    }
+
+    if shape.group != group { continue }
+    offset = end.round_up(shape.alignment)
+    if offset + shape.size > max_image_size { fail TooLarge {} }
+    offsets[index] = offset
+    end = offset + shape.size
+  }
+
+  end
+}
+
+// Whether object i is aligned, between `start` and `end`, and after the earlier ones of its group.
+spec fn is_placed(shapes: [Shape], offsets: [Offset], i: Int, start: Int, end: Int) -> Bool {
+  offsets[i] % shapes[i].alignment == 0
+    and start <= offsets[i]
+    and offsets[i] + shapes[i].size <= end
+    and every j in 0..i {
+      if shapes[j].group == shapes[i].group { offsets[j] + shapes[j].size <= offsets[i] }
+    }
+}

@@ -1,0 +1,28 @@
+fn shape_of(group: Group, size: ObjectSize, alignment: Alignment = 1) -> Shape {
+  Shape { group, size, alignment }
+}
+
+test "each group begins on a new page, and is packed in order" {
+  shapes = [
+    shape_of(:variable, 4, 4),
+    shape_of(:relocated, 9, 8),
+    shape_of(:constant, 3),
+    shape_of(:relocated, 64, 8),
+    shape_of(:constant, 61),
+  ]
+  expect place(shapes, 64) == Layout { offsets: [192, 64, 0, 80, 3], size: 256 }
+}
+
+test "a group without objects takes no page" {
+  expect place([], 64) == Layout { offsets: [], size: 0 }
+  expect place([shape_of(:variable, 1)], 64) == Layout { offsets: [0], size: 64 }
+}
+
+test "an image may have exactly the largest size" {
+  half = shape_of(:constant, 1 << 31)
+  expect place([half, half], 4096).size == 1 << 32
+  expect place([half, half, shape_of(:variable, 1)], 4096) fails TooLarge {}
+
+  // These would fit, but for the padding between the groups.
+  expect place([shape_of(:constant, (1 << 32) - 1), shape_of(:variable, 1)], 64) fails TooLarge {}
+}
