@@ -1,0 +1,77 @@
+// Bakes a graph into an image.
+
+import ./chain { Fixup }
+import ./graph { Graph, Object }
+import ./image { Image, Symbol }
+import ./layout { Group, Layout, Shape }
+import ./units { Offset, PageSize, Slot, pointer_size }
+
+// A base is only aligned to a page, so no stricter alignment can be promised.
+pub data AlignedBeyondPage { name: Text }
+
+pub fn bake(graph: Graph, page_size: PageSize) -> Image {
+  if graph.objects.first_where(object => object.alignment > page_size) is some(object) {
+    fail AlignedBeyondPage { name: object.name }
+  }
+
+  placed = layout.place(graph.objects.map(shape_of), page_size)
+  var bytes = copy_contents(graph, placed)
+  chain_starts = thread_pages(edit bytes, fixups_by_page(graph, placed, page_size), page_size)
+  symbols = List.filled_by(graph.objects.size, i => symbol_of(graph.objects[i], placed.offsets[i]))
+  Image { page_size, bytes, chain_starts, symbols }
+}
+
+table group_of(has_pointers: Bool, is_writable: Bool) -> Group {
+  true  | _     => :relocated
+  false | true  => :variable
+  false | false => :constant
+}
+
+fn shape_of(object: Object) -> Shape {
+  group = group_of(not object.pointers.is_empty(), object.is_writable)
+  Shape { group, size: object.bytes.size, alignment: object.alignment }
+}
+
+fn symbol_of(object: Object, offset: Offset) -> Symbol {
+  Symbol {
+    name: object.name,
+    is_writable: object.is_writable,
+    alignment: object.alignment,
+    offset,
+    size: object.bytes.size,
+  }
+}
+
+fn copy_contents(graph: Graph, placed: Layout) -> List<u8> {
+  var bytes = List.filled(placed.size, u8(0))
+  for i, object in graph.objects {
+    offset = placed.offsets[i]
+    bytes[offset..offset + object.bytes.size].copy_from(object.bytes)
+  }
+
+  bytes
+}
+
+// Each page's fix-ups come out in order with no sort, because a page belongs to one group, and a
+// group keeps the graph's order.
+fn fixups_by_page(graph: Graph, placed: Layout, page_size: PageSize) -> List<List<Fixup>> {
+  var pages = List.filled(placed.size / page_size, List<Fixup>())
+  for i, object in graph.objects {
+    for pointer in object.pointers {
+      at = placed.offsets[i] + pointer.offset
+      target = placed.offsets[pointer.target] + pointer.target_offset
+      pages[at / page_size].push(Fixup { slot: at % page_size / pointer_size, target })
+    }
+  }
+
+  pages
+}
+
+fn thread_pages(edit bytes: [u8], fixups: [List<Fixup>], page_size: PageSize) -> List<Slot?> {
+  var chain_starts = List<Slot?>()
+  for number, page_fixups in fixups {
+    chain_starts.push(chain.thread(edit bytes.chunk(number, page_size), page_fixups))
+  }
+
+  chain_starts
+}

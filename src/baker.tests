@@ -1,0 +1,44 @@
+import ./samples { Pages, Sketch, graph_of }
+
+test "an object that spans pages has a chain in each page that has its pointers" {
+  menu = Sketch {
+    is_writable: false,
+    alignment_bits: 0,
+    fields: [:pointer(1, 2), :filler(8, 1), :pointer(0, 0), :filler(112, 0), :pointer(1, 0)],
+  }
+
+  title = Sketch { is_writable: false, alignment_bits: 0, fields: [:filler(3, 'a')] }
+  baked = bake(graph_of([menu, title]), 64)
+  expect baked.symbols.map(symbol => symbol.offset) == [64, 0]
+  expect baked.chain_starts == [none, 0, none, 1]
+  expect baked.bytes.starts_with("abc")
+  expect baked.bytes.load_le64(64) == 0x2_0000_0002
+  expect baked.bytes.load_le64(72) == 0x0807_0605_0403_0201
+  expect baked.bytes.load_le64(80) == 64
+  expect baked.bytes.load_le64(200) == 0
+}
+
+test "a constant shares no page with a pointer or a writable object" (
+  sketches: List<Sketch>,
+  pages: Pages,
+) {
+  source = graph_of(sketches)
+  baked = bake(source, pages.size)
+  var constant_pages = Set<Int>(), other_pages = Set<Int>()
+  for i, object in source.objects {
+    for at in 0..object.bytes.size {
+      page = (baked.symbols[i].offset + at) / pages.size
+      is_constant = object.pointers.is_empty() and not object.is_writable
+      if is_constant { constant_pages.add(page) } else { other_pages.add(page) }
+    }
+  }
+
+  expect not constant_pages.has_any(other_pages)
+  expect constant_pages.all(page => baked.chain_starts[page] is none)
+}
+
+test "an object can be aligned to a page, and no further" {
+  icon = Object { name: "icon", is_writable: false, alignment: 128, bytes: [1], pointers: [] }
+  expect bake(Graph { objects: [icon] }, 128).page_count() == 1
+  expect bake(Graph { objects: [icon] }, 64) fails AlignedBeyondPage { name: "icon" }
+}

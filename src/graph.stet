@@ -1,0 +1,32 @@
+// An object graph, with no addresses in it. It's what is baked, and what a loaded image yields.
+
+import ./units { Alignment, Offset, max_image_size, pointer_size }
+
+// The field at `offset` in an object, which points `target_offset` bytes into another, or itself.
+pub data Pointer { offset: Offset, target: Size, target_offset: Offset }
+
+// A null pointer needs no fixing, so it's just eight zero bytes, and isn't among the `pointers`.
+pub data Object {
+  name: Text,
+  is_writable: Bool,
+  alignment: Alignment,
+  bytes: List<u8>,  // These are zero where a pointer is.
+  pointers: List<Pointer>,
+} where 1 <= bytes.size <= max_image_size and pointers_fit(pointers, bytes.size, alignment)
+
+pub data Graph { objects: List<Object> }
+  where every object in objects {
+    every pointer in object.pointers {
+      pointer.target < objects.size and pointer.target_offset < objects[pointer.target].bytes.size
+    }
+  }
+
+// Whether the pointers are in order, inside an object of this size, and aligned wherever it's put.
+pub fn pointers_fit(pointers: [Pointer], size: Size, alignment: Alignment) -> Bool {
+  every i, pointer in pointers {
+    alignment % pointer_size == 0
+      and pointer.offset % pointer_size == 0
+      and pointer.offset + pointer_size <= size
+      and (i == 0 or pointers[i - 1].offset < pointer.offset)
+  }
+}

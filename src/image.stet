@@ -1,0 +1,31 @@
+// A baked image: its pages, where each one's chain starts, and a directory of its objects.
+
+import ./units { Alignment, ObjectSize, Offset, PageSize, Slot, max_image_size }
+
+// An entry in the directory. It doesn't say where the object's pointers are: only the chains do.
+pub data Symbol {
+  name: Text,
+  is_writable: Bool,
+  alignment: Alignment,
+  offset: Offset,
+  size: ObjectSize,
+}
+
+pub data Image {
+  page_size: PageSize,
+  bytes: List<u8>,
+  chain_starts: List<Slot?>,  // There's one for each page, which is none if it has no pointers.
+  symbols: List<Symbol>,
+}
+  where bytes.size <= max_image_size
+    and bytes.size % page_size == 0
+    and chain_starts.size == bytes.size / page_size
+    and every symbol in symbols { symbol.offset + symbol.size <= bytes.size }
+
+pub fn Image.page_count(self) -> Size { @chain_starts.size }
+
+pub fn Image.page(self, number: Size) -> [u8] {
+  require number < @page_count()
+
+  @bytes.chunk(number, @page_size)
+}

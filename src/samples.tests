@@ -1,0 +1,53 @@
+// Builds graphs for the other tests from values that can be generated freely.
+
+import ./graph { Graph, Object, Pointer }
+import ./units { PageSize }
+
+// Small pages make objects and chains meet the edges of pages often.
+pub table Pages | size: PageSize {
+  tiny          | 64
+  small         | 256
+  usual         | 4096
+}
+
+pub type Field = filler(count: u8, first_byte: u8) | pointer(target: u8, target_offset: u16)
+
+pub type AlignmentBits = Int where 0 <= it <= 6
+
+pub data Sketch { is_writable: Bool, alignment_bits: AlignmentBits, fields: List<Field> }
+
+pub fn graph_of(sketches: [Sketch]) -> Graph {
+  var objects = List.filled_by(sketches.size, i => object_of("object{i}", sketches[i]))
+  sizes = objects.map(object => object.bytes.size)
+  objects = objects.map(object => Object {
+    ..object,
+    pointers: object.pointers.map(pointer => {
+      target = pointer.target % sizes.size
+      Pointer {
+        offset: pointer.offset,
+        target,
+        target_offset: pointer.target_offset % sizes[target],
+      }
+    }),
+  })
+
+  Graph { objects }
+}
+
+fn object_of(name: Str, sketch: Sketch) -> Object {
+  var bytes = List<u8>(), pointers = List<Pointer>()
+  for field in sketch.fields {
+    match field {
+      :filler(count, first_byte) => for i in 0..Int(count) { bytes.push(u8.wrap(first_byte + i)) }
+      :pointer(target, target_offset) => {
+        offset = bytes.size.round_up(8)
+        pointers.push(Pointer { offset, target, target_offset })
+        bytes.grow_to(offset + 8, 0)
+      }
+    }
+  }
+
+  if bytes.is_empty() { bytes.push(0xaa) }
+  alignment = max(1 << sketch.alignment_bits, if pointers.is_empty() { 1 } else { 8 })
+  Object { name, is_writable: sketch.is_writable, alignment, bytes, pointers }
+}
