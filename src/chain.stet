@@ -144,3 +144,26 @@ pub fn fix(edit page: [u8], fixups: [Fixup], base: u64) {
     page.store_le64(fixup.slot * pointer_size, base + u64(fixup.target))
   }
 }
+
+pub proof fn chain_is_unique(page: [u8], first: Slot?, one: [Fixup], other: [Fixup]) {
+  require is_chain(page, first, one) and is_chain(page, first, other)
+  claim one == other
+
+  if one.size > 1 and other.size > 1 { chain_is_unique(page, one[1].slot, one[1..], other[1..]) }
+}
+
+pub proof fn fixed_page_is_unique(
+  stored: [u8],
+  one: [u8],
+  other: [u8],
+  fixups: [Fixup],
+  base: u64,
+) {
+  require are_in_order(fixups, stored.size)
+  require is_fixed(stored, one, fixups, base) and is_fixed(stored, other, fixups, base)
+  claim one == other
+
+  prove every at in 0..stored.size { one[at] == other[at] } by {
+    if at / 8 < stored.size / 8 { loads_same(one, at / 8 * 8, other, at / 8 * 8) }
+  }
+}

@@ -1,5 +1,6 @@
 // A baked image: its pages, where each one's chain starts, and a directory of its objects.
 
+import ./chain { Fixup, is_sound_chain }
 import ./units { Alignment, ObjectSize, Offset, PageSize, Slot, max_image_size }
 
 // An entry in the directory. It doesn't say where the object's pointers are: only the chains do.
@@ -28,4 +29,9 @@ pub fn Image.page(self, number: Size) -> [u8] {
   require number < @page_count()
 
   @bytes.chunk(number, @page_size)
+}
+
+// Whether a page's chain is undamaged, and consists of exactly these fix-ups.
+pub spec fn Image.has_chain(self, number: Size, fixups: [Fixup]) -> Bool {
+  is_sound_chain(@page(number), @chain_starts[number], fixups, @bytes.size)
 }
