@@ -35,3 +35,11 @@ pub fn Image.page(self, number: Size) -> [u8] {
 pub spec fn Image.has_chain(self, number: Size, fixups: [Fixup]) -> Bool {
   is_sound_chain(@page(number), @chain_starts[number], fixups, @bytes.size)
 }
+
+// The first and last pages that an object is on.
+pub fn Image.pages_of(self, index: Size) -> (Size, Size) {
+  require index < @symbols.size
+
+  symbol = @symbols[index]
+  (symbol.offset / @page_size, (symbol.offset + symbol.size - 1) / @page_size)
+}
