@@ -30,3 +30,9 @@ pub fn pointers_fit(pointers: [Pointer], size: Size, alignment: Alignment) -> Bo
       and (i == 0 or pointers[i - 1].offset < pointer.offset)
   }
 }
+
+const name_characters = ascii_set_where(c => c.is_letter() or c.is_digit() or c is '_' | '.')
+
+pub fn is_name(text: Str) -> Bool {
+  not text.is_empty() and text.bytes.skip(0, name_characters) == text.size
+}

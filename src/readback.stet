@@ -93,6 +93,8 @@ fn read_object(edit loader: Loader, finder: ObjectFinder, index: Size) -> Object
 
 pub fn read_graph(edit loader: Loader) -> Graph {
   finder = ObjectFinder(loader.image)
+
+  // allow(slow-guard): it's one pass for a whole image.
   Graph {
     objects: List.filled_by(
       loader.image.symbols.size,
