@@ -1,0 +1,209 @@
+// Reads a graph from its text form, which README.md describes.
+
+import codec
+import ./graph { Graph, Object, Pointer, is_name }
+import ./units { Alignment, ImageSize, Offset, pointer_size }
+
+pub table Problem      | message: Str {
+  not_utf8             | "the line isn't UTF-8"
+  unknown_keyword      | "expected readonly, writable, ptr, null, u8, u16, u32, u64, text, hex or zeros"
+  bad_heading          | "expected the object's name, and then `align N` or nothing"
+  bad_name             | "a name is made of ASCII letters, digits, _ and ."
+  bad_alignment        | "an alignment is a power of two, up to 65536"
+  duplicate_name       | "an earlier object has this name"
+  empty_object         | "the object is empty"
+  field_outside_object | "a field has to follow a `readonly` or `writable` line"
+  bad_number           | "expected an unsigned number that fits the field"
+  bad_hex              | "expected pairs of hexadecimal digits"
+  bad_text             | `expected text in double quotes, whose only escapes are \", \\ and \n`
+  bad_null             | "null takes no value"
+  unknown_target       | "no object has the name that this points to"
+  outside_target       | "this points past its target's last byte"
+  too_large            | "the objects don't fit in an image of 4 GiB"
+}
+
+pub data Mistake { line_number: Size, problem: Problem }
+
+// A pointer whose target may not have been declared yet.
+data Reference { line_number: Size, offset: Offset, target: Str, target_offset: u64 }
+
+data Draft {
+  line_number: Size,
+  is_writable: Bool,
+  alignment: Alignment,
+  bytes: List<u8> = [],
+  references: List<Reference> = [],
+}
+
+type Parser { drafts: Map<Str, Draft> = Map(), total_size: ImageSize = 0 }
+
+const blanks = ascii_set(" \t")
+
+pub fn parse(input: [u8]) -> Graph {
+  var parser = Parser {}, line_number = 0
+  for bytes in input.split('\n') {
+    line_number += 1
+    line = bytes.utf8() else fail Mistake { line_number, problem: :not_utf8 }
+    parser.add_line(line.trim(), line_number) catch problem {
+      fail Mistake { line_number, problem }
+    }
+  }
+
+  resolve(take parser.drafts)
+}
+
+// Reads a decimal number, or a hexadecimal one after 0x.
+pub fn parse_number(text: Str) -> u64? {
+  if text.strip_prefix("0x") is some(digits) {
+    digits.bytes.parse_digits_u64(16)
+  } else {
+    text.to_u64()
+  }
+}
+
+fn Parser.add_line(edit self, line: Str, line_number: Size) {
+  from line
+
+  (keyword, rest) = line.cut('#').0.cut_in(blanks)
+  value = (rest else "").trim()
+  match keyword {
+    "" => {}
+    "readonly" => @add_object(value, is_writable: false, line_number)
+    "writable" => @add_object(value, is_writable: true, line_number)
+    "ptr" => @add_pointer(value, line_number)
+    "null" => {
+      if not value.is_empty() { fail Problem.bad_null }
+      _ = @add_zeros(pointer_size, alignment: pointer_size)
+    }
+    "u8" => @add_numbers(value, 1)
+    "u16" => @add_numbers(value, 2)
+    "u32" => @add_numbers(value, 4)
+    "u64" => @add_numbers(value, 8)
+    // Text can have a # in it, so it's read from the whole line.
+    "text" => @add_bytes(parse_text(line.trim_prefix("text").trim()) else fail Problem.bad_text)
+    "hex" => @add_bytes(parse_hex(value) else fail Problem.bad_hex)
+    "zeros" => {
+      count = parse_number(value) else fail Problem.bad_number
+      _ = @add_zeros(Size.of(count) else fail Problem.too_large, alignment: 1)
+    }
+    else => fail Problem.unknown_keyword
+  }
+}
+
+fn Parser.add_object(edit self, heading: Str, is_writable: Bool, line_number: Size) {
+  from heading
+
+  (name, number) = match heading.words().list() {
+    [word] => (word, some(u64(1)))
+    [word, "align", digits] => (word, parse_number(digits))
+    else => fail Problem.bad_heading
+  }
+
+  alignment = Alignment.of(number else fail Problem.bad_alignment) else fail Problem.bad_alignment
+  if not is_name(name) { fail Problem.bad_name }
+  if @drafts.put(name, Draft { line_number, is_writable, alignment }) is not none {
+    fail Problem.duplicate_name
+  }
+}
+
+fn Parser.current(self) -> edit Draft fails Problem {
+  if @drafts.is_empty() { fail Problem.field_outside_object }
+  @drafts.value_at(@drafts.size - 1)
+}
+
+// Adds a field of zeros, after any padding that it needs, and returns its offset.
+fn Parser.add_zeros(edit self, size: Size, alignment: Alignment) -> Size {
+  end = @current().bytes.size
+  offset = end.round_up(alignment)
+  @total_size = ImageSize.of(@total_size + offset + size - end) else fail Problem.too_large
+
+  edit draft = @current()
+  draft.bytes.grow_to(offset + size, 0)
+  draft.alignment = max(draft.alignment, alignment)
+  offset
+}
+
+fn Parser.add_bytes(edit self, bytes: [u8], alignment: Alignment = 1) {
+  offset = @add_zeros(bytes.size, alignment)
+  @current().bytes[offset..].copy_from(bytes)
+}
+
+fn Parser.add_numbers(edit self, numbers: Str, width: Alignment) {
+  if numbers.is_empty() { fail Problem.bad_number }
+  for word in numbers.words() {
+    number = parse_number(word) else fail Problem.bad_number
+    if number.bit_width() > 8 * width { fail Problem.bad_number }
+    @add_bytes(number.le_bytes()[..width], alignment: width)
+  }
+}
+
+fn Parser.add_pointer(edit self, value: Str, line_number: Size) {
+  from value
+
+  (before, after) = value.cut('+')
+  target = before.trim()
+  if not is_name(target) { fail Problem.bad_name }
+  target_offset = parse_number((after else "0").trim()) else fail Problem.bad_number
+  offset = @add_zeros(pointer_size, alignment: pointer_size)
+  @current().references.push(Reference { line_number, offset, target, target_offset })
+}
+
+fn parse_hex(value: Str) -> List<u8>? {
+  if value.is_empty() { return none }
+  var bytes = List<u8>()
+  for word in value.words() { bytes.append(try codec.from_hex(word)) }
+  bytes
+}
+
+// Returns the bytes of quoted text, and the zero that ends them. Only a comment may follow it.
+fn parse_text(quoted: Str) -> List<u8>? {
+  inside = try quoted.bytes.strip_prefix(`"`)
+  var bytes = List<u8>(), is_escaped = false
+  for at, byte in inside {
+    match (is_escaped, byte) {
+      (false, '"') => {
+        if inside[at + 1..].trim() is not [] | ['#', ..] { return none }
+        bytes.push(0)
+        return bytes
+      }
+      (false, '\\') => {}
+      (false, _) | (true, '"' | '\\') => bytes.push(byte)
+      (true, 'n') => bytes.push('\n')
+      (true, _) => return none
+    }
+
+    is_escaped = not is_escaped and byte == '\\'
+  }
+
+  none
+}
+
+fn resolve(take drafts: Map<Str, Draft>) -> Graph {
+  var pointers = List<List<Pointer>>()
+  for _, draft in drafts {
+    if draft.bytes.is_empty() {
+      fail Mistake { line_number: draft.line_number, problem: :empty_object }
+    }
+
+    pointers.push(draft.references.map(reference => look_up(drafts, reference)))
+  }
+
+  var objects = List<Object>()
+  for index, (name, draft) in take drafts.into_list() {
+    Draft { is_writable, alignment, bytes, .. } = take draft
+    objects.push(Object { name, is_writable, alignment, bytes, pointers: pointers[index].take() })
+  }
+
+  Graph { objects }
+}
+
+fn look_up(drafts: Map<Str, Draft>, reference: Reference) -> Pointer {
+  line_number = reference.line_number
+  target = drafts.position(reference.target)
+    else fail Mistake { line_number, problem: :unknown_target }
+  if reference.target_offset >= u64(drafts.value_at(target).bytes.size) {
+    fail Mistake { line_number, problem: :outside_target }
+  }
+
+  Pointer { offset: reference.offset, target, target_offset: Int(reference.target_offset) }
+}
