@@ -9,6 +9,10 @@ import ./units { Offset, PageSize, Slot, pointer_size }
 // A base is only aligned to a page, so no stricter alignment can be promised.
 pub data AlignedBeyondPage { name: Text }
 
+pub AlignedBeyondPage is Shown {
+  fn text(self) -> Text { "object {@name} is aligned to more than a page" }
+}
+
 pub fn bake(graph: Graph, page_size: PageSize) -> Image {
   if graph.objects.first_where(object => object.alignment > page_size) is some(object) {
     fail AlignedBeyondPage { name: object.name }

@@ -24,6 +24,10 @@ pub table Problem      | message: Str {
 
 pub data Mistake { line_number: Size, problem: Problem }
 
+pub Mistake is Shown {
+  fn text(self) -> Text { "line {@line_number}: {@problem.message}" }
+}
+
 // A pointer whose target may not have been declared yet.
 data Reference { line_number: Size, offset: Offset, target: Str, target_offset: u64 }
 

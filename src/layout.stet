@@ -16,6 +16,12 @@ pub data Layout { offsets: List<Offset>, size: ImageSize }
 
 pub data TooLarge {}
 
+pub TooLarge is Shown {
+  fn text(self) -> Text {
+    "the objects and their padding don't fit in an image of 4 GiB"
+  }
+}
+
 // Whether the last page of the first range of bytes comes before the page of offset `next`.
 pub spec fn ends_on_earlier_page(offset: Int, size: Int, next: Int, page_size: PageSize) -> Bool {
   (offset + size - 1) / page_size < next / page_size
