@@ -33,11 +33,11 @@ pub type Malformed =
 Malformed is Shown {
   fn text(self) -> Text {
     match self {
-      :not_an_image => "it isn't an image, or its end is missing"
-      :bad_footer => "its page size or number of pages is impossible"
-      :cut_short => "its tables are incomplete"
+      :not_an_image => "the file isn't an image, or its end is missing"
+      :bad_footer => "the image's page size or number of pages is impossible"
+      :cut_short => "the image's tables are incomplete"
       :bad_chain_start(number) => "page {number} is damaged: its chain starts outside it"
-      :bad_symbol(index) => "entry {index} of its directory is damaged"
+      :bad_symbol(index) => "entry {index} of the image's directory is damaged"
     }
   }
 }

@@ -39,7 +39,15 @@ pub table BadBase | message: Str {
   too_high        | "the image doesn't fit between the base and the end of the address space"
 }
 
+pub BadBase is Shown {
+  fn text(self) -> Text { @message }
+}
+
 pub data DamagedPage { number: Size, damage: chain.Damage }
+
+pub DamagedPage is Shown {
+  fn text(self) -> Text { "page {@number} is damaged: {@damage.message}" }
+}
 
 // Maps the image without looking at any of its pages.
 pub fn Loader.new(image: Image, base: u64) -> Loader {

@@ -6,20 +6,41 @@ import system
 import ./baker
 import ./graph_parser
 import ./image_file
+import ./loader { Loader }
 import ./report
+import ./steps { Step }
 import ./units { PageSize }
 
 // Bakes startup objects into an image that loads at any address, and simulates loading it.
 type Command =
   | bake(graph: cli.File, BakeOptions)  // bake a graph into an image
+  | load(image: cli.File, LoadOptions)  // load an image, use it, and count the private pages
 
 data BakeOptions {
   out: cli.File,               // where to save the image
   page_size: PageSize = 4096,  // bytes in a page
 }
 
+data LoadOptions {
+  base: Address,  // where to load the image, such as 0x40000000
+  steps: List<Step>,
+  trace: Bool,  // list each page that was used, and each pointer that was fixed
+}
+
+data Address { value: u64 }
+
+Address is Shown {
+  fn text(self) -> Text { "0x{@value.hex(1)}" }
+}
+
+Address is FromText {
+  misfit = "must be a 64-bit address, in decimal or after 0x"
+  fn read(text: Str) -> Address? { Address { value: try graph_parser.parse_number(text) } }
+}
+
 Command is cli.Cli
 BakeOptions is cli.Cli { out as "-o --out IMAGE" }
+LoadOptions is cli.Cli { base as "--base ADDRESS" }
 
 data OutputIsInput {}
 
@@ -35,9 +56,18 @@ fn bake(graph_path: Path, image_path: Path, page_size: PageSize) {
   Console.print(summary)
 }
 
+fn load(image_path: Path, options: LoadOptions) {
+  image = image_file.decode(io.read(image_path))
+  var loader = Loader(image, options.base.value)
+  for step in options.steps { steps.run(edit loader, step) }
+  if options.trace { report.trace_lines(loader, line => Console.print(line)) }
+  Console.print(report.load_summary(loader))
+}
+
 fn run(command: Command) {
   match command {
     :bake(graph, options) => bake(graph.path(), options.out.path(), options.page_size)
+    :load(image, options) => load(image.path(), options)
   }
 }
 

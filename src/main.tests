@@ -48,3 +48,74 @@ test "whatever fails, the image is the old one or the new one" with scenarios {
     check_all_or_nothing("bake tv.graph -o tv.img")
   })
 }
+
+// Pages 0 to 2 have the titles and the font. The menus are on page 3, and the guide runs from there
+// to the channels on page 5, with no pointer on page 4. The settings are on page 6.
+fn with_image(scene: fn()) {
+  with_tool(() => {
+    expect run_command("bake tv.graph -o tv.img").exit_code == 0
+    scene()
+  })
+}
+
+fn private_pages(steps: Str) -> Text {
+  run_command("load tv.img --base 4096 {steps}").stdout.lines()[1].trim_prefix("private pages   ")
+}
+
+test "load counts the pages that became private" with scenarios {
+  with_image(() => {
+    expect private_pages("") == "0 of 7 (0 fixed up, 0 only written)"
+    expect private_pages("--read font --read settings --page 4")
+      == "0 of 7 (0 fixed up, 0 only written)"
+    expect private_pages("--walk screen") == "1 of 7 (1 fixed up, 0 only written)"
+    expect private_pages("--read guide") == "2 of 7 (2 fixed up, 0 only written)"
+    expect private_pages("--write guide") == "3 of 7 (2 fixed up, 1 only written)"
+    expect private_pages("--all --all") == "2 of 7 (2 fixed up, 0 only written)"
+  })
+}
+
+test "a trace lists the pages in the order of their first use" with scenarios {
+  with_image(() => {
+    expect run_command(
+      "load tv.img --base 0x40000000 --write settings --walk channels --page 5 --trace"
+    )
+      == prints("""
+        page 6 at 0x40006000 is private
+        page 5 at 0x40005000 is private
+          0x40005390 -> 0x40005398
+          0x400053a0 -> 0x40002760
+          0x400053b0 -> 0x40002765
+        page 2 at 0x40002000 is shared
+        base            0x40000000
+        private pages   2 of 7 (1 fixed up, 1 only written)
+        shared pages    5 (1 read, 4 unused)
+        pointers fixed  3
+        """)
+  })
+}
+
+test "load refuses a bad base, step or file" with scenarios {
+  with_image(() => {
+    expect run_command("load tv.img --base 0x1008")
+      == refuses("the base isn't a multiple of the page size")
+    expect run_command("load tv.img --base 4096 --page 7") == refuses("the image has no page 7")
+    expect run_command("load tv.img --base 4096 --read x")
+      == refuses("the image has no object named x")
+    expect run_command("load tv.img --base 4096 --write main_menu")
+      == refuses("object main_menu is read-only")
+    expect run_command("load tv.graph --base 4096")
+      == refuses("the file isn't an image, or its end is missing")
+    expect run_command("load tv.img --base 0x10000000000000000").exit_code == 2
+  })
+}
+
+test "a damaged page is reported when it's used" with scenarios {
+  with_image(() => {
+    var file = read_file_bytes("tv.img") else panic("it was baked")
+    file[0x5397] = 0xff
+    write_file("tv.img", file)
+    expect private_pages("--walk screen") == "1 of 7 (1 fixed up, 0 only written)"
+    expect run_command("load tv.img --base 4096 --all")
+      == refuses("page 5 is damaged: its chain runs off the end of the page")
+  })
+}

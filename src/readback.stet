@@ -16,6 +16,10 @@ pub table Mismatch  | message: Str {
 
 pub data DamagedObject { name: Text, mismatch: Mismatch }
 
+pub DamagedObject is Shown {
+  fn text(self) -> Text { "object {@name} is damaged: {@mismatch.message}" }
+}
+
 data Extent { start: Offset, end: ImageSize, index: Size }
 
 // Finds the object that's at an offset.
