@@ -5,8 +5,10 @@ import io
 import system
 import ./baker
 import ./graph_parser
+import ./graph_printer
 import ./image_file
 import ./loader { Loader }
+import ./readback
 import ./report
 import ./steps { Step }
 import ./units { PageSize }
@@ -25,6 +27,7 @@ data LoadOptions {
   base: Address,  // where to load the image, such as 0x40000000
   steps: List<Step>,
   trace: Bool,  // list each page that was used, and each pointer that was fixed
+  dump: Bool,   // then read every object, and print the graph instead of the counts
 }
 
 data Address { value: u64 }
@@ -61,7 +64,11 @@ fn load(image_path: Path, options: LoadOptions) {
   var loader = Loader(image, options.base.value)
   for step in options.steps { steps.run(edit loader, step) }
   if options.trace { report.trace_lines(loader, line => Console.print(line)) }
-  Console.print(report.load_summary(loader))
+  if options.dump {
+    graph_printer.each_line(readback.read_graph(edit loader), line => Console.print(line))
+  } else {
+    Console.print(report.load_summary(loader))
+  }
 }
 
 fn run(command: Command) {

@@ -119,3 +119,25 @@ test "a damaged page is reported when it's used" with scenarios {
       == refuses("page 5 is damaged: its chain runs off the end of the page")
   })
 }
+
+test "a dump is the same at any base, and bakes into the same image" with scenarios {
+  with_image(() => {
+    dump = run_command("load tv.img --base 4096 --dump")
+    expect dump.stdout.starts_with("writable screen align 8\n  ptr main_menu\n  ptr main_menu+16\n")
+    expect run_command("load tv.img --base 0xffffffffffff9000 --page 5 --write guide --dump")
+      == dump
+
+    write_file("dump.graph", dump.stdout)
+    expect run_command("bake dump.graph -o again.img").exit_code == 0
+    expect read_file_bytes("again.img") == read_file_bytes("tv.img")
+  })
+}
+
+test "an empty graph makes an image without pages" with scenarios {
+  with_tool(() => {
+    write_file("empty.graph", "")
+    expect run_command("bake empty.graph -o empty.img")
+      == prints("0 objects in 0 pages of 4096 bytes, 0 with pointers")
+    expect run_command("load empty.img --base 4096 --all --dump") == CommandResult {}
+  })
+}
