@@ -1,9 +1,10 @@
 // Bakes a graph into an image.
 
-import ./chain { Fixup }
+import ./chain { Fixup, are_in_order }
 import ./graph { Graph, Object }
 import ./image { Image, Symbol }
 import ./layout { Group, Layout, Shape }
+import ./rules { is_placement, keeps_constants_apart, keeps_pointers_in_order }
 import ./units { Offset, PageSize, Slot, pointer_size }
 
 // A base is only aligned to a page, so no stricter alignment can be promised.
@@ -14,15 +15,31 @@ pub AlignedBeyondPage is Shown {
 }
 
 pub fn bake(graph: Graph, page_size: PageSize) -> Image {
+  claim if succeeds { is_placement(graph, result.offsets(), result.bytes.size) }
+  claim if succeeds {
+    keeps_constants_apart(graph, result.offsets(), result.page_size)
+  }
+
   if graph.objects.first_where(object => object.alignment > page_size) is some(object) {
     fail AlignedBeyondPage { name: object.name }
   }
 
-  placed = layout.place(graph.objects.map(shape_of), page_size)
+  placed = place_objects(graph, page_size)
   var bytes = copy_contents(graph, placed)
   chain_starts = thread_pages(edit bytes, fixups_by_page(graph, placed, page_size), page_size)
   symbols = List.filled_by(graph.objects.size, i => symbol_of(graph.objects[i], placed.offsets[i]))
   Image { page_size, bytes, chain_starts, symbols }
+}
+
+fn place_objects(graph: Graph, page_size: PageSize) -> Layout {
+  claim if succeeds {
+    is_placement(graph, result.offsets, result.size) and result.size % page_size == 0
+  }
+
+  claim if succeeds { keeps_constants_apart(graph, result.offsets, page_size) }
+  claim if succeeds { keeps_pointers_in_order(graph, result.offsets) }
+
+  layout.place(graph.objects.map(shape_of), page_size)
 }
 
 table group_of(has_pointers: Bool, is_writable: Bool) -> Group {
@@ -59,19 +76,46 @@ fn copy_contents(graph: Graph, placed: Layout) -> List<u8> {
 // Each page's fix-ups come out in order with no sort, because a page belongs to one group, and a
 // group keeps the graph's order.
 fn fixups_by_page(graph: Graph, placed: Layout, page_size: PageSize) -> List<List<Fixup>> {
+  proved require is_placement(graph, placed.offsets, placed.size) and placed.size % page_size == 0
+  proved require keeps_pointers_in_order(graph, placed.offsets)
+  claim every fixups in result { are_in_order(fixups, page_size) }
+
   var pages = List.filled(placed.size / page_size, List<Fixup>())
+  spec var done = 0
   for i, object in graph.objects {
-    for pointer in object.pointers {
+    invariant are_in_order_below(pages, page_size, done)
+    invariant every j in i..graph.objects.size {
+      graph.objects[j].pointers.is_empty() or done <= placed.offsets[j]
+    }
+
+    for k, pointer in object.pointers {
+      invariant are_in_order_below(pages, page_size, done)
+      invariant every j in i + 1..graph.objects.size {
+        graph.objects[j].pointers.is_empty() or done <= placed.offsets[j]
+      }
+
+      invariant k == object.pointers.size or done <= placed.offsets[i] + object.pointers[k].offset
+
       at = placed.offsets[i] + pointer.offset
       target = placed.offsets[pointer.target] + pointer.target_offset
       pages[at / page_size].push(Fixup { slot: at % page_size / pointer_size, target })
+      spec done = at + 8
     }
   }
 
   pages
 }
 
+spec fn are_in_order_below(pages: [List<Fixup>], page_size: PageSize, end: Int) -> Bool {
+  every number, fixups in pages {
+    are_in_order(fixups, page_size)
+      and every fixup in fixups { number * page_size + 8 * fixup.slot + 8 <= end }
+  }
+}
+
 fn thread_pages(edit bytes: [u8], fixups: [List<Fixup>], page_size: PageSize) -> List<Slot?> {
+  proved require every page_fixups in fixups { are_in_order(page_fixups, page_size) }
+
   var chain_starts = List<Slot?>()
   for number, page_fixups in fixups {
     chain_starts.push(chain.thread(edit bytes.chunk(number, page_size), page_fixups))

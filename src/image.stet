@@ -43,3 +43,5 @@ pub fn Image.pages_of(self, index: Size) -> (Size, Size) {
   symbol = @symbols[index]
   (symbol.offset / @page_size, (symbol.offset + symbol.size - 1) / @page_size)
 }
+
+pub spec fn Image.offsets(self) -> [Offset] { @symbols.map(symbol => symbol.offset) }
