@@ -1,10 +1,13 @@
 // Bakes a graph into an image.
 
-import ./chain { Fixup, are_in_order }
+import ./chain { Fixup, are_in_order, differ_only_at, is_chain }
 import ./graph { Graph, Object }
 import ./image { Image, Symbol }
 import ./layout { Group, Layout, Shape }
-import ./rules { is_placement, keeps_constants_apart, keeps_pointers_in_order }
+import ./rules {
+  chains_hold_pointers, has_contents, is_listed, lists_every_pointer, lists_only_pointers,
+  is_placement, keeps_constants_apart, keeps_pointers_in_order,
+}
 import ./units { Offset, PageSize, Slot, pointer_size }
 
 // A base is only aligned to a page, so no stricter alignment can be promised.
@@ -20,15 +23,23 @@ pub fn bake(graph: Graph, page_size: PageSize) -> Image {
     keeps_constants_apart(graph, result.offsets(), result.page_size)
   }
 
+  claim if succeeds {
+    any pages: [List<Fixup>] { chains_hold_pointers(result, graph, pages) }
+  }
+
   if graph.objects.first_where(object => object.alignment > page_size) is some(object) {
     fail AlignedBeyondPage { name: object.name }
   }
 
   placed = place_objects(graph, page_size)
   var bytes = copy_contents(graph, placed)
-  chain_starts = thread_pages(edit bytes, fixups_by_page(graph, placed, page_size), page_size)
+  fixups = fixups_by_page(graph, placed, page_size)
+  chain_starts = thread_pages(edit bytes, fixups, page_size)
   symbols = List.filled_by(graph.objects.size, i => symbol_of(graph.objects[i], placed.offsets[i]))
-  Image { page_size, bytes, chain_starts, symbols }
+  baked = Image { page_size, bytes, chain_starts, symbols }
+  prove baked.offsets() == placed.offsets
+  prove chains_hold_pointers(baked, graph, fixups)
+  baked
 }
 
 fn place_objects(graph: Graph, page_size: PageSize) -> Layout {
@@ -64,8 +75,14 @@ fn symbol_of(object: Object, offset: Offset) -> Symbol {
 }
 
 fn copy_contents(graph: Graph, placed: Layout) -> List<u8> {
+  proved require is_placement(graph, placed.offsets, placed.size)
+  claim result.size == placed.size
+    and has_contents(result, graph, placed.offsets, graph.objects.size)
+
   var bytes = List.filled(placed.size, u8(0))
   for i, object in graph.objects {
+    invariant bytes.size == placed.size and has_contents(bytes, graph, placed.offsets, i)
+
     offset = placed.offsets[i]
     bytes[offset..offset + object.bytes.size].copy_from(object.bytes)
   }
@@ -79,19 +96,30 @@ fn fixups_by_page(graph: Graph, placed: Layout, page_size: PageSize) -> List<Lis
   proved require is_placement(graph, placed.offsets, placed.size) and placed.size % page_size == 0
   proved require keeps_pointers_in_order(graph, placed.offsets)
   claim every fixups in result { are_in_order(fixups, page_size) }
+  claim result.size == placed.size / page_size
+  claim lists_every_pointer(result, page_size, graph, placed.offsets, graph.objects.size)
+  claim lists_only_pointers(result, page_size, graph, placed.offsets)
 
   var pages = List.filled(placed.size / page_size, List<Fixup>())
   spec var done = 0
   for i, object in graph.objects {
     invariant are_in_order_below(pages, page_size, done)
+    invariant lists_every_pointer(pages, page_size, graph, placed.offsets, i)
+    invariant lists_only_pointers(pages, page_size, graph, placed.offsets)
     invariant every j in i..graph.objects.size {
       graph.objects[j].pointers.is_empty() or done <= placed.offsets[j]
     }
 
     for k, pointer in object.pointers {
       invariant are_in_order_below(pages, page_size, done)
+      invariant lists_every_pointer(pages, page_size, graph, placed.offsets, i)
+      invariant lists_only_pointers(pages, page_size, graph, placed.offsets)
       invariant every j in i + 1..graph.objects.size {
         graph.objects[j].pointers.is_empty() or done <= placed.offsets[j]
+      }
+
+      invariant every j in 0..k {
+        is_listed(pages, page_size, placed.offsets, i, object.pointers[j])
       }
 
       invariant k == object.pointers.size or done <= placed.offsets[i] + object.pointers[k].offset
@@ -115,9 +143,19 @@ spec fn are_in_order_below(pages: [List<Fixup>], page_size: PageSize, end: Int) 
 
 fn thread_pages(edit bytes: [u8], fixups: [List<Fixup>], page_size: PageSize) -> List<Slot?> {
   proved require every page_fixups in fixups { are_in_order(page_fixups, page_size) }
+  proved require bytes.size == fixups.size * page_size
+  claim result.size == fixups.size
+  claim every number, first in result {
+    is_chain(bytes.chunk(number, page_size), first, fixups[number])
+  }
 
   var chain_starts = List<Slot?>()
   for number, page_fixups in fixups {
+    invariant chain_starts.size == number
+    invariant every done, first in chain_starts {
+      is_chain(bytes.chunk(done, page_size), first, fixups[done])
+    }
+
     chain_starts.push(chain.thread(edit bytes.chunk(number, page_size), page_fixups))
   }
 
