@@ -5,8 +5,9 @@ import ./graph { Graph, Object }
 import ./image { Image, Symbol }
 import ./layout { Group, Layout, Shape }
 import ./rules {
-  chains_hold_pointers, has_contents, is_listed, lists_every_pointer, lists_only_pointers,
-  is_placement, keeps_constants_apart, keeps_pointers_in_order,
+  chains_hold_pointers, has_contents, holds, is_in_fixup, keeps_data, is_listed,
+  lists_every_pointer, lists_only_pointers, is_placement, keeps_constants_apart,
+  keeps_pointers_in_order,
 }
 import ./units { Offset, PageSize, Slot, pointer_size }
 
@@ -18,14 +19,8 @@ pub AlignedBeyondPage is Shown {
 }
 
 pub fn bake(graph: Graph, page_size: PageSize) -> Image {
-  claim if succeeds { is_placement(graph, result.offsets(), result.bytes.size) }
-  claim if succeeds {
-    keeps_constants_apart(graph, result.offsets(), result.page_size)
-  }
-
-  claim if succeeds {
-    any pages: [List<Fixup>] { chains_hold_pointers(result, graph, pages) }
-  }
+  claim if succeeds { holds(result, graph) and result.page_size == page_size }
+  claim if succeeds { keeps_constants_apart(graph, result.offsets(), page_size) }
 
   if graph.objects.first_where(object => object.alignment > page_size) is some(object) {
     fail AlignedBeyondPage { name: object.name }
@@ -39,6 +34,7 @@ pub fn bake(graph: Graph, page_size: PageSize) -> Image {
   baked = Image { page_size, bytes, chain_starts, symbols }
   prove baked.offsets() == placed.offsets
   prove chains_hold_pointers(baked, graph, fixups)
+  prove keeps_data(baked, graph, fixups)
   baked
 }
 
@@ -145,6 +141,10 @@ fn thread_pages(edit bytes: [u8], fixups: [List<Fixup>], page_size: PageSize) ->
   proved require every page_fixups in fixups { are_in_order(page_fixups, page_size) }
   proved require bytes.size == fixups.size * page_size
   claim result.size == fixups.size
+  claim every at in 0..bytes.size {
+    bytes[at] == (old bytes)[at] or is_in_fixup(fixups, page_size, at)
+  }
+
   claim every number, first in result {
     is_chain(bytes.chunk(number, page_size), first, fixups[number])
   }
@@ -152,6 +152,10 @@ fn thread_pages(edit bytes: [u8], fixups: [List<Fixup>], page_size: PageSize) ->
   var chain_starts = List<Slot?>()
   for number, page_fixups in fixups {
     invariant chain_starts.size == number
+    invariant every at in 0..bytes.size {
+      bytes[at] == (old bytes)[at] or is_in_fixup(fixups, page_size, at)
+    }
+
     invariant every done, first in chain_starts {
       is_chain(bytes.chunk(done, page_size), first, fixups[done])
     }

@@ -137,6 +137,21 @@ pub fn Loader.fixups(self, number: Size) -> [Fixup] {
   if @pages[number] is :private(own) { own.fixups } else { [] }
 }
 
+// In a page that has been used, the base has been added once to each pointer of its chain.
+pub proof fn used_page_is_fixed(loader: Loader, number: Size) {
+  spec stored = loader.image.page(number)
+
+  require number < loader.pages.size and loader.pages[number] is not :unused
+
+  claim every fixups: [Fixup] {
+    if loader.image.has_chain(number, fixups) {
+      is_fixed(stored, loader.contents(number), fixups, loader.base)
+    }
+  } by {
+    chain.chain_is_unique(stored, loader.image.chain_starts[number], fixups, loader.fixups(number))
+  }
+}
+
 // However two loaders of an image came to use a page, they see the same bytes in it.
 pub proof fn order_is_ignored(one: Loader, other: Loader, number: Size) {
   require identical(one.image, other.image) and one.base == other.base

@@ -1,9 +1,10 @@
 // What it means for an image to hold a graph. Nothing here runs: it's for claims.
 
-import ./chain { Fixup }
+import ./chain { Fixup, word_at }
 import ./graph { Graph, Object, Pointer }
 import ./image { Image }
 import ./layout { ends_on_earlier_page }
+import ./loader { Loader, used_page_is_fixed }
 import ./units { Offset, PageSize }
 
 pub spec fn is_constant(object: Object) -> Bool {
@@ -112,4 +113,65 @@ pub spec fn chains_hold_pointers(image: Image, graph: Graph, pages: [List<Fixup>
     and every number, fixups in pages { image.has_chain(number, fixups) }
     and lists_every_pointer(pages, image.page_size, graph, image.offsets(), graph.objects.size)
     and lists_only_pointers(pages, image.page_size, graph, image.offsets())
+}
+
+pub spec fn is_in_pointer(object: Object, at: Int) -> Bool {
+  any pointer in object.pointers { pointer.offset <= at < pointer.offset + 8 }
+}
+
+// Whether the image's byte at this offset is part of a fix-up's slot.
+pub spec fn is_in_fixup(pages: [List<Fixup>], page_size: PageSize, at: Int) -> Bool {
+  any fixup in pages[at / page_size] { fixup.slot == at % page_size / 8 }
+}
+
+// Whether each byte that isn't part of a pointer is in its place, where no fix-up will change it.
+pub spec fn keeps_data(image: Image, graph: Graph, pages: [List<Fixup>]) -> Bool {
+  every i, object in graph.objects {
+    every k, byte in object.bytes {
+      at = image.offsets()[i] + k
+      is_in_pointer(object, k)
+        or (image.bytes[at] == byte and not is_in_fixup(pages, image.page_size, at))
+    }
+  }
+}
+
+pub spec fn holds(image: Image, graph: Graph) -> Bool {
+  is_placement(graph, image.offsets(), image.bytes.size) and any pages: [List<Fixup>] {
+    chains_hold_pointers(image, graph, pages) and keeps_data(image, graph, pages)
+  }
+}
+
+// A Loader can have any permitted base and any history, so these two cover every order of touches.
+// In both, `at` is an offset in the image that belongs to object i.
+pub proof fn pointers_reach_their_targets(
+  loader: Loader,
+  graph: Graph,
+  i: Size,
+  pointer: Pointer,
+  at: Offset,
+) {
+  spec page_size = loader.image.page_size
+  spec offsets = loader.image.offsets()
+
+  require holds(loader.image, graph) and i < graph.objects.size
+  require graph.objects[i].pointers.has(pointer) and at == offsets[i] + pointer.offset
+  require loader.pages[at / page_size] is not :unused
+
+  claim word_at(loader.contents(at / page_size), at % page_size / 8)
+    == loader.base + offsets[pointer.target] + pointer.target_offset
+
+  used_page_is_fixed(loader, at / page_size)
+}
+
+pub proof fn data_is_unchanged(loader: Loader, graph: Graph, i: Size, k: Size, at: Offset) {
+  spec page_size = loader.image.page_size
+
+  require holds(loader.image, graph) and i < graph.objects.size
+  require k < graph.objects[i].bytes.size and at == loader.image.offsets()[i] + k
+  require not is_in_pointer(graph.objects[i], k)
+  require loader.pages[at / page_size] is not :unused
+
+  claim loader.contents(at / page_size)[at % page_size] == graph.objects[i].bytes[k]
+
+  used_page_is_fixed(loader, at / page_size)
 }
