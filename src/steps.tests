@@ -1,0 +1,67 @@
+import ./baker
+import ./report
+import ./samples { Pages, Sketch, graph_of }
+
+type Use = read | write | walk
+
+// The model goes by the graph and its objects' offsets, and never looks at a chain.
+test "the report counts the pages that a plain model makes private" (
+  first: Sketch,
+  others: List<Sketch>,
+  pages: Pages,
+  uses: List<(Use, u8)>,
+) {
+  source = graph_of([first] + others)
+  objects = source.objects
+  baked = baker.bake(source, pages.size)
+  var loader = Loader(baked, 1 << 20), used = Set<Int>(), written = Set<Int>()
+  for (use, choice) in uses {
+    index = Int(choice) % objects.size
+    name = objects[index].name
+    if use == :write and not objects[index].is_writable {
+      expect run(edit loader, :write(name)) fails BadStep.read_only(_)
+      continue
+    }
+
+    run(edit loader, match use {
+      :read => :read(name)
+      :write => :write(name)
+      :walk => :walk(name)
+    })
+
+    var reached: List<Int> = [index], done = 0
+    while done < reached.size {
+      object = objects[reached[done]]
+      for at in 0..object.bytes.size {
+        page = (baked.symbols[reached[done]].offset + at) / pages.size
+        used.add(page)
+        if use == :write { written.add(page) }
+      }
+
+      if use == :walk {
+        for pointer in object.pointers { reached.push_unique(pointer.target) }
+      }
+
+      done += 1
+    }
+  }
+
+  var fixed = Set<Int>(), pointer_count = 0
+  for index, object in objects {
+    for pointer in object.pointers {
+      page = (baked.symbols[index].offset + pointer.offset) / pages.size
+      if not used.has(page) { continue }
+      fixed.add(page)
+      pointer_count += 1
+    }
+  }
+
+  total = baked.bytes.size / pages.size
+  own = fixed.union(written).size
+  expect report.load_summary(loader) == """
+    base            0x100000
+    private pages   {own} of {total} ({fixed.size} fixed up, {own - fixed.size} only written)
+    shared pages    {total - own} ({used.size - own} read, {total - used.size} unused)
+    pointers fixed  {pointer_count}
+    """
+}
