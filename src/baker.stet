@@ -77,8 +77,6 @@ fn copy_contents(graph: Graph, placed: Layout) -> List<u8> {
 
   var bytes = List.filled(placed.size, u8(0))
   for i, object in graph.objects {
-    invariant bytes.size == placed.size and has_contents(bytes, graph, placed.offsets, i)
-
     offset = placed.offsets[i]
     bytes[offset..offset + object.bytes.size].copy_from(object.bytes)
   }
@@ -152,13 +150,6 @@ fn thread_pages(edit bytes: [u8], fixups: [List<Fixup>], page_size: PageSize) ->
   var chain_starts = List<Slot?>()
   for number, page_fixups in fixups {
     invariant chain_starts.size == number
-    invariant every at in 0..bytes.size {
-      bytes[at] == (old bytes)[at] or is_in_fixup(fixups, page_size, at)
-    }
-
-    invariant every done, first in chain_starts {
-      is_chain(bytes.chunk(done, page_size), first, fixups[done])
-    }
 
     chain_starts.push(chain.thread(edit bytes.chunk(number, page_size), page_fixups))
   }

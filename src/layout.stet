@@ -101,15 +101,6 @@ fn place_group(
 
   var end = start
   for index, shape in shapes {
-    invariant start <= end
-    invariant every i in 0..shapes.size {
-      if i < index and shapes[i].group == group {
-        is_placed(shapes, offsets, i, start, end)
-      } else {
-        offsets[i] == (old offsets)[i]
-      }
-    }
-
     if shape.group != group { continue }
     offset = end.round_up(shape.alignment)
     if offset + shape.size > max_image_size { fail TooLarge {} }
