@@ -19,3 +19,18 @@ SPEC.md leaves these open. Each has the answer that the program gives today.
 5. A page becomes private only when it's used and has pointers, or when it's written. The report
    counts exactly those pages.
 6. A mistake in a graph or a malformed image gets a message, and never a crash.
+
+## Other rules
+- A name is made of ASCII letters, digits, `_` and `.`, and no two objects have the same one.
+- An object can't be aligned to more than a page, since a base needn't be.
+- No padding is added to an object's end, so its size needn't be a multiple of its alignment.
+- Every object is baked, whether or not anything points to it. Within a group, objects keep the
+  order in which they're declared, so declare together those that are used together.
+- An object whose pointers are all `null` counts as having none.
+- A page in the middle of a large object with pointers stays shared if none of them is in that page.
+- Read-only and writable objects with pointers can share a page. `--write` goes by the object, and
+  refuses a read-only one.
+- `--write` makes pages private, but stores no new value. `load` never changes the image's file.
+- A damaged chain is only reported when its page is first used. Overlapping objects, and pointers
+  that don't match the objects, are only reported by `--walk` and `--dump`.
+- `bake` replaces its output all at once or not at all, and refuses to write over its own graph.
