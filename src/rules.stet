@@ -2,7 +2,7 @@
 
 import ./chain { Fixup, word_at }
 import ./graph { Graph, Object, Pointer }
-import ./image { Image }
+import ./image { Image, Symbol }
 import ./layout { ends_on_earlier_page }
 import ./loader { Loader, used_page_is_fixed }
 import ./units { Offset, PageSize }
@@ -135,10 +135,22 @@ pub spec fn keeps_data(image: Image, graph: Graph, pages: [List<Fixup>]) -> Bool
   }
 }
 
-pub spec fn holds(image: Image, graph: Graph) -> Bool {
-  is_placement(graph, image.offsets(), image.bytes.size) and any pages: [List<Fixup>] {
-    chains_hold_pointers(image, graph, pages) and keeps_data(image, graph, pages)
+// Whether the directory lists the graph's objects, in order. The steps and a dump go by it.
+pub spec fn describes_objects(symbols: [Symbol], graph: Graph) -> Bool {
+  symbols.size == graph.objects.size and every i, object in graph.objects {
+    symbols[i].name == object.name
+      and symbols[i].size == object.bytes.size
+      and symbols[i].alignment == object.alignment
+      and symbols[i].is_writable == object.is_writable
   }
+}
+
+pub spec fn holds(image: Image, graph: Graph) -> Bool {
+  describes_objects(image.symbols, graph)
+    and is_placement(graph, image.offsets(), image.bytes.size)
+    and any pages: [List<Fixup>] {
+      chains_hold_pointers(image, graph, pages) and keeps_data(image, graph, pages)
+    }
 }
 
 // A Loader can have any permitted base and any history, so these two cover every order of touches.
