@@ -7,7 +7,7 @@ import ./layout { Group, Layout, Shape }
 import ./rules {
   chains_hold_pointers, has_contents, holds, is_in_fixup, keeps_data, is_listed,
   lists_every_pointer, lists_only_pointers, is_placement, keeps_constants_apart,
-  keeps_pointers_in_order,
+  keeps_pointers_in_order, fits, keeps_groups,
 }
 import ./units { Offset, PageSize, Slot, pointer_size }
 
@@ -19,6 +19,8 @@ pub AlignedBeyondPage is Shown {
 }
 
 pub fn bake(graph: Graph, page_size: PageSize) -> Image {
+  claim succeeds
+    == (fits(graph, page_size) and every object in graph.objects { object.alignment <= page_size })
   claim if succeeds { holds(result, graph) and result.page_size == page_size }
   claim if succeeds { keeps_constants_apart(graph, result.offsets(), page_size) }
 
@@ -39,6 +41,7 @@ pub fn bake(graph: Graph, page_size: PageSize) -> Image {
 }
 
 fn place_objects(graph: Graph, page_size: PageSize) -> Layout {
+  claim succeeds == fits(graph, page_size)
   claim if succeeds {
     is_placement(graph, result.offsets, result.size) and result.size % page_size == 0
   }
@@ -46,7 +49,17 @@ fn place_objects(graph: Graph, page_size: PageSize) -> Layout {
   claim if succeeds { keeps_constants_apart(graph, result.offsets, page_size) }
   claim if succeeds { keeps_pointers_in_order(graph, result.offsets) }
 
-  layout.place(graph.objects.map(shape_of), page_size)
+  shapes = graph.objects.map(shape_of)
+  prove every offsets: [Offset] {
+    if is_placement(graph, offsets, 1 << 32) and keeps_groups(graph, offsets, page_size) {
+      layout.is_arrangement(shapes, offsets, page_size)
+    }
+  }
+
+  placed = layout.place(shapes, page_size)
+  prove is_placement(graph, placed.offsets, 1 << 32)
+    and keeps_groups(graph, placed.offsets, page_size)
+  placed
 }
 
 table group_of(has_pointers: Bool, is_writable: Bool) -> Group {

@@ -27,8 +27,22 @@ pub spec fn ends_on_earlier_page(offset: Int, size: Int, next: Int, page_size: P
   (offset + size - 1) / page_size < next / page_size
 }
 
+// Whether these offsets would do: each object is aligned, below 4 GiB, and in its group's order.
+pub spec fn is_arrangement(shapes: [Shape], offsets: [Offset], page_size: PageSize) -> Bool {
+  offsets.size == shapes.size and every i, shape in shapes {
+    offsets[i] % shape.alignment == 0
+      and offsets[i] + shape.size <= max_image_size
+      and every j in 0..shapes.size { are_apart(shapes, offsets, i, j, page_size) }
+  }
+}
+
 // Within a group, objects keep their order, so those that are declared together share pages.
 pub fn place(shapes: [Shape], page_size: PageSize) -> Layout {
+  // The objects are only refused if there's no way to arrange them.
+  claim every other: [Offset] {
+    if is_arrangement(shapes, other, page_size) { succeeds }
+  }
+
   claim if succeeds {
     result.offsets.size == shapes.size and result.size % page_size == 0
   }
@@ -56,7 +70,13 @@ pub fn place(shapes: [Shape], page_size: PageSize) -> Layout {
       }
     }
 
-    end = place_group(shapes, Group.all[rank], end, edit offsets).round_up(page_size)
+    invariant every other: [Offset] {
+      if is_arrangement(shapes, other, page_size) {
+        leaves_room(shapes, other, rank, end, page_size)
+      }
+    }
+
+    end = place_group(shapes, Group.all[rank], end, page_size, edit offsets)
   }
 
   Layout { offsets, size: end }
@@ -80,15 +100,16 @@ pub spec fn are_apart(
   }
 }
 
-// Sets the offsets of one group's objects, from `start` on, and returns where the last one ends.
+// Sets the offsets of one group's objects, from `start` on, and returns where its last page ends.
 fn place_group(
   shapes: [Shape],
   group: Group,
   start: ImageSize,
+  page_size: PageSize,
   edit offsets: [Offset],
 ) -> ImageSize {
   require offsets.size == shapes.size
-  claim if succeeds { start <= result }
+  claim if succeeds { start <= result and result % page_size == 0 }
   claim if succeeds {
     every i, shape in shapes {
       if shape.group == group {
@@ -99,8 +120,33 @@ fn place_group(
     }
   }
 
+  // No other arrangement gets ahead of this one.
+  claim every other: [Offset] {
+    if is_arrangement(shapes, other, page_size)
+        and leaves_room(shapes, other, Int(group), start, page_size) {
+      succeeds and leaves_room(shapes, other, Int(group) + 1, result, page_size)
+    }
+  }
+
   var end = start
   for index, shape in shapes {
+    invariant start <= end
+    invariant every i in 0..shapes.size {
+      if shapes[i].group == group and i < index {
+        is_placed(shapes, offsets, i, start, end)
+      } else {
+        offsets[i] == (old offsets)[i]
+      }
+    }
+
+    invariant every other: [Offset] {
+      if is_arrangement(shapes, other, page_size)
+          and leaves_room(shapes, other, Int(group), start, page_size) {
+        leaves_room(shapes, other, Int(group) + 1, end, page_size)
+          and every i in index..shapes.size { shapes[i].group != group or end <= other[i] }
+      }
+    }
+
     if shape.group != group { continue }
     offset = end.round_up(shape.alignment)
     if offset + shape.size > max_image_size { fail TooLarge {} }
@@ -108,7 +154,20 @@ fn place_group(
     end = offset + shape.size
   }
 
-  end
+  end.round_up(page_size)
+}
+
+// Whether the groups from this rank on only use pages that begin at `end` or later.
+spec fn leaves_room(
+  shapes: [Shape],
+  offsets: [Offset],
+  rank: Int,
+  end: Int,
+  page_size: PageSize,
+) -> Bool {
+  every i, shape in shapes {
+    Int(shape.group) < rank or end <= offsets[i] / page_size * page_size
+  }
 }
 
 // Whether object i is aligned, between `start` and `end`, and after the earlier ones of its group.

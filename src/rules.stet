@@ -45,6 +45,31 @@ pub spec fn keeps_pointers_in_order(graph: Graph, offsets: [Offset]) -> Bool {
   }
 }
 
+// Where an object's group comes in an image.
+pub spec fn rank_of(object: Object) -> Int {
+  if is_constant(object) { 0 } else if object.pointers.size > 0 { 1 } else { 2 }
+}
+
+// Whether each group begins on a page after the last one's, and keeps its objects in order.
+pub spec fn keeps_groups(graph: Graph, offsets: [Offset], page_size: PageSize) -> Bool {
+  every i, object in graph.objects {
+    every j, other in graph.objects {
+      if rank_of(object) < rank_of(other) {
+        ends_on_earlier_page(offsets[i], object.bytes.size, offsets[j], page_size)
+      } else {
+        rank_of(object) > rank_of(other) or i >= j or offsets[i] + object.bytes.size <= offsets[j]
+      }
+    }
+  }
+}
+
+// Whether there's any way to lay the graph out in its groups, within 4 GiB.
+pub spec fn fits(graph: Graph, page_size: PageSize) -> Bool {
+  any offsets: [Offset] {
+    is_placement(graph, offsets, 1 << 32) and keeps_groups(graph, offsets, page_size)
+  }
+}
+
 // Whether a fix-up in the page that begins at `page_start` stands for this pointer of object i.
 pub spec fn stands_for(
   fixup: Fixup,
