@@ -19,6 +19,14 @@ pub type Loader {
   claim is_permitted(@image, @base) and @pages.size == @image.page_count()
   claim every number, page in @pages { is_right(@image, @base, number, page) }
 
+  // The list has each page that has been used, once, and no other.
+  claim every number, page in @pages { page is :unused or @used_pages.has(number) }
+  claim every i, number in @used_pages {
+    number < @pages.size
+      and @pages[number] is not :unused
+      and every j in 0..i { @used_pages[j] != number }
+  }
+
 // What a page may hold. That depends on the image and the base alone, and not on any other page.
 pub spec fn is_right(image: Image, base: u64, number: Size, page: Page) -> Bool {
   match page {
@@ -67,7 +75,7 @@ pub fn Loader.new(image: Image, base: u64) -> Loader {
 pub fn Loader.touch(edit self, number: Size) {
   require number < @pages.size
   claim if succeeds { @pages[number] is not :unused }
-  claim changes_only(old self, self, number)
+  claim changes_only(old self, self, number) and lists_first_use(old self, self, number)
 
   // Only a damaged page is refused.
   claim every fixups: [Fixup] {
@@ -94,7 +102,14 @@ pub fn Loader.touch(edit self, number: Size) {
 pub fn Loader.touch_to_write(edit self, number: Size) {
   require number < @pages.size
   claim if succeeds { @pages[number] is :private(_) }
-  claim changes_only(old self, self, number)
+  claim changes_only(old self, self, number) and lists_first_use(old self, self, number)
+
+  // Only a damaged page is refused, and it's left as it was.
+  claim every fixups: [Fixup] {
+    if @image.has_chain(number, fixups) { succeeds }
+  }
+
+  claim if fails or old @pages[number] is :private(_) { identical(self, old self) }
 
   @touch(number)
   if @pages[number] is :shared {
@@ -108,6 +123,12 @@ pub spec fn changes_only(before: Loader, after: Loader, number: Size) -> Bool {
     and every other in 0..before.pages.size {
       other == number or identical(after.pages[other], before.pages[other])
     }
+}
+
+// Whether the page went to the end of the list if this was its first use.
+pub spec fn lists_first_use(before: Loader, after: Loader, number: Size) -> Bool {
+  is_first_use = before.pages[number] is :unused and after.pages[number] is not :unused
+  after.used_pages == if is_first_use { before.used_pages + [number] } else { before.used_pages }
 }
 
 fn fixed_copy(image: Image, base: u64, number: Size) -> PrivateCopy {
