@@ -36,9 +36,25 @@ pub spec fn Image.has_chain(self, number: Size, fixups: [Fixup]) -> Bool {
   is_sound_chain(@page(number), @chain_starts[number], fixups, @bytes.size)
 }
 
+pub spec fn Image.is_undamaged(self) -> Bool {
+  every number in 0..@page_count() {
+    any fixups: [Fixup] { @has_chain(number, fixups) }
+  }
+}
+
+// Whether any byte of an object is in this page.
+pub spec fn Image.is_on_page(self, index: Int, number: Int) -> Bool {
+  symbol = @symbols[index]
+  symbol.offset < (number + 1) * @page_size and number * @page_size < symbol.offset + symbol.size
+}
+
 // The first and last pages that an object is on.
 pub fn Image.pages_of(self, index: Size) -> (Size, Size) {
   require index < @symbols.size
+  claim result.0 <= result.1 < @page_count()
+  claim every number in 0..@page_count() {
+    @is_on_page(index, number) == (result.0 <= number <= result.1)
+  }
 
   symbol = @symbols[index]
   (symbol.offset / @page_size, (symbol.offset + symbol.size - 1) / @page_size)

@@ -117,6 +117,50 @@ pub fn Loader.touch_to_write(edit self, number: Size) {
   }
 }
 
+// Reads all of an object, which uses its pages and no others.
+pub fn Loader.touch_object(edit self, index: Size) {
+  require index < @image.symbols.size
+  claim only_reads(old self, self)
+  claim if @image.is_undamaged() { succeeds }
+  claim if succeeds {
+    every number in 0..@pages.size {
+      @has_used(number) == ((old self).has_used(number) or @image.is_on_page(index, number))
+    }
+  }
+
+  (first, last) = @image.pages_of(index)
+  for number in first..last + 1 {
+    invariant only_reads(old self, self)
+    invariant every other in 0..@pages.size {
+      @has_used(other) == ((old self).has_used(other) or first <= other < number)
+    }
+
+    @touch(number)
+  }
+}
+
+pub spec fn Loader.has_used(self, number: Int) -> Bool { @pages[number] is not :unused }
+pub spec fn Loader.is_private(self, number: Int) -> Bool { @pages[number] is :private(_) }
+
+// Whether `after` is the same load as `before`, at the same point or a later one.
+pub spec fn continues(before: Loader, after: Loader) -> Bool {
+  identical(after.image, before.image)
+    and after.base == before.base
+    and before.used_pages.is_prefix_of(after.used_pages)
+    and every number in 0..before.pages.size {
+      after.has_used(number) or not before.has_used(number)
+    }
+}
+
+// Whether the pages that have become private are just those with pointers that have been used.
+pub spec fn only_reads(before: Loader, after: Loader) -> Bool {
+  continues(before, after) and every number in 0..before.pages.size {
+    after.is_private(number)
+      == (before.is_private(number)
+        or (after.has_used(number) and after.image.chain_starts[number] is not none))
+  }
+}
+
 pub spec fn changes_only(before: Loader, after: Loader, number: Size) -> Bool {
   identical(after.image, before.image)
     and after.base == before.base

@@ -33,10 +33,7 @@ pub BadStep is Shown {
 
 pub fn run(edit loader: Loader, step: Step) {
   match step {
-    :read(name) => {
-      (first, last) = loader.image.pages_of(find(loader, name))
-      for number in first..=last { loader.touch(number) }
-    }
+    :read(name) => loader.touch_object(find(loader, name))
     :write(name) => {
       index = find(loader, name)
       if not loader.image.symbols[index].is_writable { fail BadStep.read_only(name) }
