@@ -7,6 +7,7 @@ import ./chain
 import ./graph { Graph, Object, Pointer, pointers_fit }
 import ./image { Image }
 import ./loader { Loader, only_reads }
+import ./rules { has_blank_pointers, holds, is_in_pointer, stands_for }
 import ./units { ImageSize, Offset, pointer_size }
 
 // The ways in which an image's directory can disagree with itself, or with the chains.
@@ -47,13 +48,28 @@ spec fn lists_objects(extents: [Extent], image: Image) -> Bool {
 
 fn ObjectFinder.new(image: Image) -> ObjectFinder {
   claim if succeeds { result.is_for(image) }
+  claim every graph: Graph {
+    if holds(image, graph) { succeeds }
+  }
 
   var extents = List<Extent>()
   for index, symbol in image.symbols {
+    invariant extents.size == index and every i, extent in extents {
+      extent.index == i
+        and extent.start == image.symbols[i].offset
+        and extent.end == extent.start + image.symbols[i].size
+    }
+
     extents.push(Extent { start: symbol.offset, end: symbol.offset + symbol.size, index })
   }
 
+  prove lists_objects(extents, image)
   extents.sort_by_int(extent => extent.start)
+  prove lists_objects(extents, image)
+  prove every j in 0..extents.size {
+    every i in 0..j { extents[i].index != extents[j].index }
+  }
+
   for i in 1..extents.size {
     if extents[i].start < extents[i - 1].end { fail damaged(image, extents[i].index, :overlap) }
   }
@@ -62,6 +78,16 @@ fn ObjectFinder.new(image: Image) -> ObjectFinder {
 }
 
 fn ObjectFinder.extent_at(self, offset: Int) -> Extent? {
+  claim every image: Image {
+    if @is_for(image) {
+      every index, symbol in image.symbols {
+        if symbol.offset <= offset < symbol.offset + symbol.size {
+          result is some(found) and found.index == index
+        }
+      }
+    }
+  }
+
   extent = try @extents.get(@extents.partition_point(other => other.end <= offset))
   if extent.start <= offset { extent } else { none }
 }
@@ -78,10 +104,17 @@ spec fn has_used_object(loader: Loader, index: Size) -> Bool {
   }
 }
 
+spec fn byte_at(loader: Loader, at: Int) -> u8 {
+  loader.contents(at / loader.image.page_size)[at % loader.image.page_size]
+}
+
 // An object's bytes as the process sees them, with addresses in its pointers.
 fn bytes_of(loader: Loader, index: Size) -> List<u8> {
   proved require has_used_object(loader, index)
   claim result.size == loader.image.symbols[index].size
+  claim every k, byte in result {
+    byte == byte_at(loader, loader.image.symbols[index].offset + k)
+  }
 
   symbol = loader.image.symbols[index]
   page_size = loader.image.page_size
@@ -89,6 +122,7 @@ fn bytes_of(loader: Loader, index: Size) -> List<u8> {
   (first, last) = loader.image.pages_of(index)
   for number in first..last + 1 {
     invariant bytes.size == (number * page_size - symbol.offset).clamp(0, symbol.size)
+    invariant every k, byte in bytes { byte == byte_at(loader, symbol.offset + k) }
 
     // This is counted from the page's start, so the object can begin at a negative offset.
     start = symbol.offset - number * page_size
@@ -105,6 +139,12 @@ spec fn are_inside_targets(pointers: [Pointer], image: Image) -> Bool {
   }
 }
 
+// Whether `found` is those of the object's pointers that begin before `end`.
+spec fn are_pointers_before(found: [Pointer], object: Object, end: Int) -> Bool {
+  found.is_prefix_of(object.pointers)
+    and every i, pointer in object.pointers { (i < found.size) == (pointer.offset < end) }
+}
+
 // Adds those of an object's pointers that are in this page.
 fn add_pointers(
   loader: Loader,
@@ -113,10 +153,19 @@ fn add_pointers(
   number: Size,
   edit pointers: List<Pointer>,
 ) {
+  spec page_start = number * loader.image.page_size - loader.image.symbols[index].offset
+
   proved require has_used_object(loader, index) and finder.is_for(loader.image)
   proved require number < loader.pages.size and loader.image.is_on_page(index, number)
   proved require are_inside_targets(pointers, loader.image)
   claim are_inside_targets(pointers, loader.image)
+  claim every graph: Graph {
+    if holds(loader.image, graph)
+        and are_pointers_before(old pointers, graph.objects[index], page_start) {
+      succeeds
+        and are_pointers_before(pointers, graph.objects[index], page_start + loader.image.page_size)
+    }
+  }
 
   symbol = loader.image.symbols[index]
   start = symbol.offset - number * loader.image.page_size
@@ -125,7 +174,25 @@ fn add_pointers(
   // A fix-up only tells us which field is a pointer. Where it points is read from the page.
   fixups = loader.fixups(number)
   skipped = fixups.partition_point(other => (other.slot + 1) * pointer_size <= start)
+  prove every graph: Graph {
+    if holds(loader.image, graph) { rules.matches_fixups(loader, graph, index, number) }
+  } by {
+    rules.fixups_are_pointers(loader, graph, index, number)
+  }
+
   for i in skipped..fixups.size {
+    invariant are_inside_targets(pointers, loader.image)
+    invariant every graph: Graph {
+      if holds(loader.image, graph)
+          and are_pointers_before(old pointers, graph.objects[index], page_start) {
+        are_pointers_before(
+          pointers,
+          graph.objects[index],
+          page_start + if i < fixups.size { 8 * fixups[i].slot } else { loader.image.page_size },
+        )
+      }
+    }
+
     at = fixups[i].slot * pointer_size
     if at >= start + symbol.size { break }
     if at < start { fail damaged(loader.image, index, :misplaced_pointer) }
@@ -147,9 +214,26 @@ fn pointers_of(loader: Loader, finder: ObjectFinder, index: Size) -> List<Pointe
     are_inside_targets(result, loader.image) and pointers_fit(result, symbol.size, symbol.alignment)
   }
 
+  claim every graph: Graph {
+    if holds(loader.image, graph) { succeeds and result == graph.objects[index].pointers }
+  }
+
   var pointers = List<Pointer>()
   (first, last) = loader.image.pages_of(index)
-  for number in first..last + 1 { add_pointers(loader, finder, index, number, edit pointers) }
+  for number in first..last + 1 {
+    invariant are_inside_targets(pointers, loader.image)
+    invariant every graph: Graph {
+      if holds(loader.image, graph) {
+        are_pointers_before(
+          pointers,
+          graph.objects[index],
+          number * loader.image.page_size - symbol.offset,
+        )
+      }
+    }
+
+    add_pointers(loader, finder, index, number, edit pointers)
+  }
 
   if not pointers_fit(
     pointers,
@@ -162,6 +246,20 @@ fn pointers_of(loader: Loader, finder: ObjectFinder, index: Size) -> List<Pointe
   pointers
 }
 
+fn blank(edit bytes: [u8], pointers: [Pointer]) {
+  proved require every pointer in pointers { pointer.offset + 8 <= bytes.size }
+  claim every at, byte in bytes {
+    byte
+      == if any pointer in pointers { pointer.offset <= at < pointer.offset + 8 } {
+        0
+      } else {
+        (old bytes)[at]
+      }
+  }
+
+  for pointer in pointers { bytes.store_le64(pointer.offset, 0) }
+}
+
 // Reads one object, which touches its own pages and no others.
 fn read_object(edit loader: Loader, finder: ObjectFinder, index: Size) -> Object {
   proved require index < loader.image.symbols.size and finder.is_for(loader.image)
@@ -171,10 +269,43 @@ fn read_object(edit loader: Loader, finder: ObjectFinder, index: Size) -> Object
       and are_inside_targets(result.pointers, loader.image)
   }
 
+  claim if succeeds {
+    every number in 0..loader.pages.size {
+      loader.has_used(number)
+        == ((old loader).has_used(number) or loader.image.is_on_page(index, number))
+    }
+  }
+
+  claim every graph: Graph {
+    if holds(loader.image, graph) {
+      succeeds and result.pointers == graph.objects[index].pointers
+    }
+  }
+
+  claim every graph: Graph {
+    if holds(loader.image, graph) and has_blank_pointers(graph) {
+      succeeds and result == graph.objects[index]
+    }
+  }
+
   loader.touch_object(index)
   pointers = pointers_of(loader, finder, index)
   var bytes = bytes_of(loader, index)
-  for pointer in pointers { bytes.store_le64(pointer.offset, 0) }
+  prove every graph: Graph {
+    if holds(loader.image, graph) {
+      every k, byte in graph.objects[index].bytes {
+        bytes[k] == byte or is_in_pointer(graph.objects[index], k)
+      }
+    }
+  } by {
+    prove every k, byte in graph.objects[index].bytes {
+      if not is_in_pointer(graph.objects[index], k) { bytes[k] == byte }
+    } by {
+      rules.data_is_unchanged(loader, graph, index, k, loader.image.symbols[index].offset + k)
+    }
+  }
+
+  blank(edit bytes, pointers)
   symbol = loader.image.symbols[index]
   Object {
     name: symbol.name,
@@ -188,6 +319,11 @@ fn read_object(edit loader: Loader, finder: ObjectFinder, index: Size) -> Object
 pub fn read_graph(edit loader: Loader) -> Graph {
   claim only_reads(old loader, loader)
 
+  // The graph that was baked comes back, at any base and whatever has been done before.
+  claim every graph: Graph {
+    if holds(loader.image, graph) and has_blank_pointers(graph) { succeeds and result == graph }
+  }
+
   finder = ObjectFinder(loader.image)
   var objects = List<Object>()
   objects.reserve(loader.image.symbols.size)
@@ -196,6 +332,12 @@ pub fn read_graph(edit loader: Loader) -> Graph {
     invariant every i, object in objects {
       object.bytes.size == loader.image.symbols[i].size
         and are_inside_targets(object.pointers, loader.image)
+    }
+
+    invariant every graph: Graph {
+      if holds(loader.image, graph) and has_blank_pointers(graph) {
+        objects == graph.objects[..index]
+      }
     }
 
     objects.push(read_object(edit loader, finder, index))

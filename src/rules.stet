@@ -178,6 +178,13 @@ pub spec fn holds(image: Image, graph: Graph) -> Bool {
     }
 }
 
+// Whether each object's bytes are zero where its pointers are.
+pub spec fn has_blank_pointers(graph: Graph) -> Bool {
+  every object in graph.objects {
+    every at, byte in object.bytes { byte == 0 or not is_in_pointer(object, at) }
+  }
+}
+
 // A Loader can have any permitted base and any history, so these two cover every order of touches.
 // In both, `at` is an offset in the image that belongs to object i.
 pub proof fn pointers_reach_their_targets(
@@ -211,4 +218,58 @@ pub proof fn data_is_unchanged(loader: Loader, graph: Graph, i: Size, k: Size, a
   claim loader.contents(at / page_size)[at % page_size] == graph.objects[i].bytes[k]
 
   used_page_is_fixed(loader, at / page_size)
+}
+
+// Whether the pointers that were fixed in object i's part of a page are exactly those that it has.
+pub spec fn matches_fixups(loader: Loader, graph: Graph, i: Size, number: Size) -> Bool {
+  offsets = loader.image.offsets()
+  page_start = number * loader.image.page_size
+  every pointer in graph.objects[i].pointers {
+    if page_start <= offsets[i] + pointer.offset < page_start + loader.image.page_size {
+      any fixup in loader.fixups(number) { stands_for(fixup, page_start, offsets, i, pointer) }
+    }
+  }
+    and every fixup in loader.fixups(number) {
+      at = page_start + 8 * fixup.slot
+      if offsets[i] < at + 8 and at < offsets[i] + graph.objects[i].bytes.size {
+        any pointer in graph.objects[i].pointers {
+          stands_for(fixup, page_start, offsets, i, pointer)
+        }
+      }
+    }
+}
+
+pub proof fn fixups_are_pointers(loader: Loader, graph: Graph, i: Size, number: Size) {
+  require holds(loader.image, graph) and i < graph.objects.size
+  require number < loader.pages.size and loader.has_used(number)
+  claim matches_fixups(loader, graph, i, number)
+
+  prove every pages: [List<Fixup>] {
+    if chains_hold_pointers(loader.image, graph, pages) { pages[number] == loader.fixups(number) }
+  } by {
+    chain.chain_is_unique(
+      loader.image.page(number),
+      loader.image.chain_starts[number],
+      pages[number],
+      loader.fixups(number),
+    )
+  }
+
+  // A fix-up that stands for another object's pointer is inside that object, and so not in this
+  // one.
+  spec offsets = loader.image.offsets()
+  prove every j, other in graph.objects {
+    every pointer in other.pointers {
+      at = offsets[j] + pointer.offset
+      j == i or at + 8 <= offsets[i] or offsets[i] + graph.objects[i].bytes.size <= at
+    }
+  }
+
+  prove every fixup in loader.fixups(number) {
+    any j, other in graph.objects {
+      any pointer in other.pointers {
+        stands_for(fixup, number * loader.image.page_size, offsets, j, pointer)
+      }
+    }
+  }
 }
