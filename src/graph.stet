@@ -31,6 +31,23 @@ pub fn pointers_fit(pointers: [Pointer], size: Size, alignment: Alignment) -> Bo
   }
 }
 
+// Whether no pointer leads from a marked object to one that isn't marked.
+pub spec fn Graph.is_closed(self, marks: [Bool]) -> Bool {
+  marks.size == @objects.size and every i, object in @objects {
+    if marks[i] {
+      every pointer in object.pointers { marks[pointer.target] }
+    }
+  }
+}
+
+// Whether following pointers can lead from one object to another. It can if every closed set that
+// has the first has the second too.
+pub spec fn Graph.leads_to(self, root: Int, index: Int) -> Bool {
+  every marks: [Bool] {
+    if @is_closed(marks) and marks[root] { marks[index] }
+  }
+}
+
 const name_characters = ascii_set_where(c => c.is_letter() or c.is_digit() or c is '_' | '.')
 
 pub fn is_name(text: Str) -> Bool {

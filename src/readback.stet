@@ -347,22 +347,87 @@ pub fn read_graph(edit loader: Loader) -> Graph {
   Graph { objects }
 }
 
+// Whether the page has part of the root, or of an object that its pointers lead to.
+pub spec fn is_on_walk(image: Image, graph: Graph, root: Int, number: Int) -> Bool {
+  any index in 0..graph.objects.size {
+    graph.leads_to(root, index) and image.is_on_page(index, number)
+  }
+}
+
 // Reads an object, and each one that its pointers lead to, nearest first.
 pub fn walk(edit loader: Loader, root: Size) {
   require root < loader.image.symbols.size
+  claim terminates
   claim only_reads(old loader, loader)
+  claim every graph: Graph {
+    if holds(loader.image, graph) {
+      succeeds and every number in 0..loader.pages.size {
+        loader.has_used(number)
+          == ((old loader).has_used(number) or is_on_walk(loader.image, graph, root, number))
+      }
+    }
+  }
 
   finder = ObjectFinder(loader.image)
   var is_reached = List.filled(loader.image.symbols.size, false), waiting = Deque<Size>()
   is_reached[root] = true
   waiting.push_back(root)
+  spec var is_read = List.filled(loader.image.symbols.size, false)
   while waiting.pop_front() is some(index) {
+    decreases waiting.size + is_reached.count(is_marked => not is_marked)
     invariant only_reads(old loader, loader) and is_reached.size == loader.image.symbols.size
-    invariant every other in waiting { other < is_reached.size }
-
-    for pointer in read_object(edit loader, finder, index).pointers {
-      if not is_reached[pointer.target] { waiting.push_back(pointer.target) }
-      is_reached[pointer.target] = true
+    invariant is_read.size == is_reached.size and is_reached[root]
+    invariant every other in waiting { other < is_reached.size and is_reached[other] }
+    invariant every other in 0..is_reached.size {
+      is_reached[other] == (is_read[other] or waiting.items().has(other))
     }
+
+    invariant every number in 0..loader.pages.size {
+      loader.has_used(number)
+        == ((old loader).has_used(number) or any other in 0..is_read.size {
+          is_read[other] and loader.image.is_on_page(other, number)
+        })
+    }
+
+    invariant every graph: Graph {
+      if holds(loader.image, graph) {
+        every other, object in graph.objects {
+          (not is_reached[other] or graph.leads_to(root, other))
+            and (not is_read[other]
+              or every pointer in object.pointers { is_reached[pointer.target] })
+        }
+      }
+    }
+
+    pointers = read_object(edit loader, finder, index).pointers
+    queue_targets(pointers, edit is_reached, edit waiting)
+    spec is_read = is_read.with_item_at(index, true)
+  }
+
+  prove every graph: Graph {
+    if holds(loader.image, graph) { graph.is_closed(is_reached) }
+  }
+}
+
+// Marks the pointers' targets, and queues those that weren't marked yet.
+fn queue_targets(pointers: [Pointer], edit is_reached: [Bool], edit waiting: Deque<Size>) {
+  proved require every pointer in pointers { pointer.target < is_reached.size }
+  claim every index in 0..is_reached.size {
+    is_reached[index]
+      == ((old is_reached)[index] or any pointer in pointers { pointer.target == index })
+  }
+
+  claim every index: Size {
+    waiting.items().has(index)
+      == ((old waiting).items().has(index)
+        or (index < is_reached.size and is_reached[index] and not (old is_reached)[index]))
+  }
+
+  claim waiting.size + is_reached.count(is_marked => not is_marked)
+    == old waiting.size + (old is_reached).count(is_marked => not is_marked)
+
+  for pointer in pointers {
+    if not is_reached[pointer.target] { waiting.push_back(pointer.target) }
+    is_reached[pointer.target] = true
   }
 }
