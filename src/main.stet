@@ -7,7 +7,6 @@ import ./baker
 import ./graph_parser
 import ./graph_printer
 import ./image_file
-import ./loader { Loader }
 import ./readback
 import ./report
 import ./steps { Step }
@@ -61,8 +60,7 @@ fn bake(graph_path: Path, image_path: Path, page_size: PageSize) {
 
 fn load(image_path: Path, options: LoadOptions) {
   image = image_file.decode(io.read(image_path))
-  var loader = Loader(image, options.base.value)
-  for step in options.steps { steps.run(edit loader, step) }
+  var loader = steps.load_and_run(image, options.base.value, options.steps)
   if options.trace { report.trace_lines(loader, line => Console.print(line)) }
   if options.dump {
     graph_printer.each_line(readback.read_graph(edit loader), line => Console.print(line))

@@ -185,6 +185,28 @@ pub spec fn has_blank_pointers(graph: Graph) -> Bool {
   }
 }
 
+pub spec fn has_distinct_names(graph: Graph) -> Bool {
+  every j, object in graph.objects {
+    every i in 0..j { graph.objects[i].name != object.name }
+  }
+}
+
+// Whether any of the graph's pointers is in this page.
+pub spec fn has_pointer_in(image: Image, graph: Graph, number: Int) -> Bool {
+  any i, object in graph.objects {
+    any pointer in object.pointers {
+      (image.symbols[i].offset + pointer.offset) / image.page_size == number
+    }
+  }
+}
+
+pub proof fn chains_are_where_pointers_are(image: Image, graph: Graph) {
+  require holds(image, graph)
+  claim every number, first in image.chain_starts {
+    (first is not none) == has_pointer_in(image, graph, number)
+  }
+}
+
 // A Loader can have any permitted base and any history, so these two cover every order of touches.
 // In both, `at` is an offset in the image that belongs to object i.
 pub proof fn pointers_reach_their_targets(

@@ -1,8 +1,13 @@
 // What a simulated program does with an image once it's loaded.
 
+must not panic
+
 import cli
-import ./loader { Loader }
-import ./readback
+import ./graph { Graph }
+import ./image { Image }
+import ./loader { Loader, continues, is_permitted, only_reads }
+import ./readback { is_on_walk }
+import ./rules { has_distinct_names, has_pointer_in, holds, is_constant, keeps_constants_apart }
 
 pub type Step =
   | read(Text)   // read an object
@@ -31,24 +36,214 @@ pub BadStep is Shown {
   }
 }
 
+// Whether the step names an object or a page that exists, and only writes to what's writable.
+pub spec fn Step.is_allowed(self, image: Image, graph: Graph) -> Bool {
+  match self {
+    :read(name) | :walk(name) => any object in graph.objects { object.name == name }
+    :write(name) => any object in graph.objects { object.name == name and object.is_writable }
+    :page(number) => number < image.page_count()
+    :all_pages => true
+  }
+}
+
+pub spec fn Step.uses_page(self, image: Image, graph: Graph, number: Int) -> Bool {
+  match self {
+    :read(name) | :write(name) => any i, object in graph.objects {
+      object.name == name and image.is_on_page(i, number)
+    }
+    :walk(name) => any i, object in graph.objects {
+      object.name == name and is_on_walk(image, graph, i, number)
+    }
+    :page(chosen) => chosen == number
+    :all_pages => true
+  }
+}
+
+pub spec fn Step.writes_page(self, image: Image, graph: Graph, number: Int) -> Bool {
+  self is :write(_) and @uses_page(image, graph, number)
+}
+
+// Whether the pages that have been used are exactly those that the steps use, and the private ones
+// are exactly those of them that have pointers or are written.
+pub spec fn is_after(loader: Loader, graph: Graph, steps: [Step]) -> Bool {
+  image = loader.image
+  every number in 0..loader.pages.size {
+    is_used = any step in steps { step.uses_page(image, graph, number) }
+    is_written = any step in steps { step.writes_page(image, graph, number) }
+    loader.has_used(number) == is_used
+      and loader.is_private(number)
+        == (is_written or (is_used and has_pointer_in(image, graph, number)))
+  }
+}
+
+// Whether every page that has part of a read-only object without pointers is still shared.
+pub spec fn shares_constants(loader: Loader, graph: Graph) -> Bool {
+  every i, object in graph.objects {
+    every number in 0..loader.pages.size {
+      if is_constant(object) and loader.image.is_on_page(i, number) {
+        not loader.is_private(number)
+      }
+    }
+  }
+}
+
+// Loads an image, and runs the steps in order.
+pub fn load_and_run(image: Image, base: u64, steps: [Step]) -> Loader {
+  claim if succeeds { identical(result.image, image) and result.base == base }
+  claim every graph: Graph {
+    if holds(image, graph) and has_distinct_names(graph) {
+      succeeds
+        == (is_permitted(image, base) and every step in steps { step.is_allowed(image, graph) })
+    }
+  }
+
+  claim every graph: Graph {
+    if succeeds and holds(image, graph) and has_distinct_names(graph) {
+      is_after(result, graph, steps)
+    }
+  }
+
+  // No steps can make a process pay for its own copy of a constant.
+  claim every graph: Graph {
+    if succeeds
+        and holds(image, graph)
+        and has_distinct_names(graph)
+        and keeps_constants_apart(graph, image.offsets(), image.page_size) {
+      shares_constants(result, graph)
+    }
+  } by {
+    constants_stay_shared(result, graph, steps)
+  }
+
+  var loader = Loader(image, base)
+  for count, step in steps {
+    invariant identical(loader.image, image) and loader.base == base
+    invariant every graph: Graph {
+      if holds(image, graph) and has_distinct_names(graph) {
+        is_after(loader, graph, steps[..count])
+          and every done in steps[..count] { done.is_allowed(image, graph) }
+      }
+    }
+
+    run(edit loader, step)
+  }
+
+  loader
+}
+
 pub fn run(edit loader: Loader, step: Step) {
+  spec image = (old loader).image
+
+  claim continues(old loader, loader)
+  claim every graph: Graph {
+    if holds(image, graph) and has_distinct_names(graph) {
+      succeeds == step.is_allowed(image, graph)
+    }
+  }
+
+  claim every graph: Graph {
+    if succeeds and holds(image, graph) and has_distinct_names(graph) {
+      every number in 0..loader.pages.size {
+        is_used = step.uses_page(image, graph, number)
+        loader.has_used(number) == ((old loader).has_used(number) or is_used)
+          and loader.is_private(number)
+            == ((old loader).is_private(number)
+              or step.writes_page(image, graph, number)
+              or (is_used and has_pointer_in(image, graph, number)))
+      }
+    }
+  }
+
+  prove every graph: Graph {
+    if holds(image, graph) {
+      every number, first in image.chain_starts {
+        (first is not none) == has_pointer_in(image, graph, number)
+      }
+    }
+  } by {
+    rules.chains_are_where_pointers_are(image, graph)
+  }
+
   match step {
     :read(name) => loader.touch_object(find(loader, name))
     :write(name) => {
       index = find(loader, name)
       if not loader.image.symbols[index].is_writable { fail BadStep.read_only(name) }
-      (first, last) = loader.image.pages_of(index)
-      for number in first..=last { loader.touch_to_write(number) }
+      write_object(edit loader, index)
     }
     :walk(name) => readback.walk(edit loader, find(loader, name))
     :page(number) => {
       if number >= loader.pages.size { fail BadStep.no_page(number) }
       loader.touch(number)
     }
-    :all_pages => for number in 0..loader.pages.size { loader.touch(number) }
+    :all_pages => read_all(edit loader)
+  }
+}
+
+fn write_object(edit loader: Loader, index: Size) {
+  require index < loader.image.symbols.size
+  claim continues(old loader, loader)
+  claim if loader.image.is_undamaged() { succeeds }
+  claim if succeeds {
+    every number, page in loader.pages {
+      if loader.image.is_on_page(index, number) {
+        page is :private(_)
+      } else {
+        identical(page, (old loader).pages[number])
+      }
+    }
+  }
+
+  (first, last) = loader.image.pages_of(index)
+  for number in first..last + 1 {
+    invariant continues(old loader, loader)
+    invariant every other, page in loader.pages {
+      if first <= other < number {
+        page is :private(_)
+      } else {
+        identical(page, (old loader).pages[other])
+      }
+    }
+
+    loader.touch_to_write(number)
+  }
+}
+
+fn read_all(edit loader: Loader) {
+  claim only_reads(old loader, loader)
+  claim if loader.image.is_undamaged() { succeeds }
+  claim if succeeds {
+    every number in 0..loader.pages.size { loader.has_used(number) }
+  }
+
+  for number in 0..loader.pages.size {
+    invariant only_reads(old loader, loader) and every other in 0..number { loader.has_used(other) }
+
+    loader.touch(number)
   }
 }
 
 fn find(loader: Loader, name: Str) -> Size {
   loader.image.symbols.find_where(symbol => symbol.name == name) else fail BadStep.no_object(name)
+}
+
+proof fn constants_stay_shared(loader: Loader, graph: Graph, steps: [Step]) {
+  spec image = loader.image
+
+  require holds(image, graph) and has_distinct_names(graph)
+  require keeps_constants_apart(graph, image.offsets(), image.page_size)
+  require is_after(loader, graph, steps) and every step in steps { step.is_allowed(image, graph) }
+
+  claim shares_constants(loader, graph)
+
+  // Whatever makes a page private belongs to some other kind of object, which is on a later page.
+  prove every i, object in graph.objects {
+    every number in 0..loader.pages.size {
+      if is_constant(object) and image.is_on_page(i, number) {
+        every j, other in graph.objects {
+          is_constant(other) or (number + 1) * image.page_size <= image.symbols[j].offset
+        }
+      }
+    }
+  }
 }
