@@ -1,5 +1,7 @@
 // What the commands say about an image and its pages.
 
+must not panic
+
 import ./chain
 import ./image { Image }
 import ./loader { Loader }
@@ -12,24 +14,73 @@ pub fn image_summary(image: Image) -> Text {
   "{objects} in {pages} of {image.page_size} bytes, {chained.with_commas()} with pointers"
 }
 
-pub fn load_summary(loader: Loader) -> Text {
-  var unused = 0, still_shared = 0, fixed = 0, written = 0, pointers = 0
-  for page in loader.pages {
+// Each number that the summary prints.
+data Counts {
+  private: Size,
+  fixed_up: Size,
+  only_written: Size,
+  shared: Size,
+  only_read: Size,
+  unused: Size,
+  pointers: Size,
+}
+
+fn counts_of(loader: Loader) -> Counts {
+  spec numbers = range_list(0, loader.pages.size)
+  spec chain_starts = loader.image.chain_starts
+
+  claim result.private == numbers.count(number => loader.is_private(number))
+  claim result.fixed_up
+    == numbers.count(number => loader.has_used(number) and chain_starts[number] is not none)
+  claim result.unused == numbers.count(number => not loader.has_used(number))
+  claim result.pointers == numbers.sum(number => loader.fixups(number).size)
+  claim result.private + result.shared == loader.image.page_count()
+    and result.private == result.fixed_up + result.only_written
+    and result.shared == result.only_read + result.unused
+
+  var unused = 0, only_read = 0, fixed_up = 0, only_written = 0, pointers = 0
+  for at, page in loader.pages {
+    spec done = range_list(0, at)
+
+    invariant 0 <= unused and 0 <= only_read and 0 <= fixed_up and 0 <= only_written
+    invariant unused + only_read + fixed_up + only_written == at and 0 <= pointers <= at * 8192
+    invariant fixed_up + only_written == done.count(number => loader.is_private(number))
+    invariant fixed_up
+      == done.count(number => loader.has_used(number) and chain_starts[number] is not none)
+    invariant unused == done.count(number => not loader.has_used(number))
+    invariant pointers == done.sum(number => loader.fixups(number).size)
+
     match page {
       :unused => unused += 1
-      :shared => still_shared += 1
-      :private(own) if own.fixups.is_empty() => written += 1
+      :shared => only_read += 1
+      :private(own) if own.fixups.is_empty() => only_written += 1
       :private(own) => {
-        fixed += 1
+        prove every i, fixup in own.fixups { i <= fixup.slot }
+        prove own.fixups.size - 1 <= own.fixups[own.fixups.size - 1].slot
+        fixed_up += 1
         pointers += own.fixups.size
       }
     }
   }
 
+  Counts {
+    private: fixed_up + only_written,
+    fixed_up,
+    only_written,
+    shared: only_read + unused,
+    only_read,
+    unused,
+    pointers,
+  }
+}
+
+pub fn load_summary(loader: Loader) -> Text {
+  Counts { private, fixed_up, only_written, shared, only_read, unused, pointers } =
+    counts_of(loader)
   """
     base            0x{loader.base.hex(1)}
-    private pages   {fixed + written} of {loader.pages.size} ({fixed} fixed up, {written} only written)
-    shared pages    {still_shared + unused} ({still_shared} read, {unused} unused)
+    private pages   {private} of {loader.pages.size} ({fixed_up} fixed up, {only_written} only written)
+    shared pages    {shared} ({only_read} read, {unused} unused)
     pointers fixed  {pointers}
     """
 }

@@ -2,10 +2,10 @@ import ./baker
 import ./report
 import ./samples { Pages, Sketch, graph_of }
 
-type Use = read | write | walk
+type Use = read | write | walk | page | all_pages
 
 // The model goes by the graph and its objects' offsets, and never looks at a chain.
-test "the report counts the pages that a plain model makes private" (
+test "the report and the trace have the pages that a plain model uses and makes private" (
   first: Sketch,
   others: List<Sketch>,
   pages: Pages,
@@ -15,6 +15,7 @@ test "the report counts the pages that a plain model makes private" (
   objects = source.objects
   baked = baker.bake(source, pages.size)
   var loader = Loader(baked, 1 << 20), used = Set<Int>(), written = Set<Int>()
+  total = baked.bytes.size / pages.size
   for (use, choice) in uses {
     index = Int(choice) % objects.size
     name = objects[index].name
@@ -27,7 +28,16 @@ test "the report counts the pages that a plain model makes private" (
       :read => :read(name)
       :write => :write(name)
       :walk => :walk(name)
+      :page => :page(Int(choice) % total)
+      :all_pages => :all_pages
     })
+
+    if use == :page { used.add(Int(choice) % total) }
+    if use == :all_pages {
+      for page in 0..total { used.add(page) }
+    }
+
+    if use is :page | :all_pages { continue }
 
     var reached: List<Int> = [index], done = 0
     while done < reached.size {
@@ -46,17 +56,19 @@ test "the report counts the pages that a plain model makes private" (
     }
   }
 
-  var fixed = Set<Int>(), pointer_count = 0
+  var fixed = Set<Int>(), pointer_count = 0, pointer_lines = List.filled(total, Text(""))
   for index, object in objects {
     for pointer in object.pointers {
       page = (baked.symbols[index].offset + pointer.offset) / pages.size
       if not used.has(page) { continue }
       fixed.add(page)
       pointer_count += 1
+      field = (1 << 20) + baked.symbols[index].offset + pointer.offset
+      target = (1 << 20) + baked.symbols[pointer.target].offset + pointer.target_offset
+      pointer_lines[page].add("  0x{field.hex(1)} -> 0x{target.hex(1)}\n")
     }
   }
 
-  total = baked.bytes.size / pages.size
   own = fixed.union(written).size
   expect report.load_summary(loader) == """
     base            0x100000
@@ -64,4 +76,15 @@ test "the report counts the pages that a plain model makes private" (
     shared pages    {total - own} ({used.size - own} read, {total - used.size} unused)
     pointers fixed  {pointer_count}
     """
+
+  // A Set keeps its pages in the order in which they were first added.
+  var expected = "", printed = ""
+  for page in used {
+    address = (1 << 20) + page * pages.size
+    state = if fixed.has(page) or written.has(page) { "private" } else { "shared" }
+    expected.add("page {page} at 0x{address.hex(1)} is {state}\n{pointer_lines[page]}")
+  }
+
+  report.trace_lines(loader, line => printed.add("{line}\n"))
+  expect printed == expected
 }
