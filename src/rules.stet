@@ -1,8 +1,10 @@
 // What it means for an image to hold a graph. Nothing here runs: it's for claims.
 
+import ./baker { bake }
 import ./chain { Fixup, word_at }
-import ./graph { Graph, Object, Pointer }
+import ./graph { Graph, Object, Pointer, is_name }
 import ./image { Image, Symbol }
+import ./image_file { decode, encode }
 import ./layout { ends_on_earlier_page }
 import ./loader { Loader, used_page_is_fixed }
 import ./units { Offset, PageSize }
@@ -191,6 +193,13 @@ pub spec fn has_distinct_names(graph: Graph) -> Bool {
   }
 }
 
+// What a graph needs beyond its type's rules, to come back from a file just as it was.
+pub spec fn is_well_formed(graph: Graph) -> Bool {
+  has_distinct_names(graph)
+    and has_blank_pointers(graph)
+    and every object in graph.objects { is_name(object.name) }
+}
+
 // Whether any of the graph's pointers is in this page.
 pub spec fn has_pointer_in(image: Image, graph: Graph, number: Int) -> Bool {
   any i, object in graph.objects {
@@ -205,6 +214,12 @@ pub proof fn chains_are_where_pointers_are(image: Image, graph: Graph) {
   claim every number, first in image.chain_starts {
     (first is not none) == has_pointer_in(image, graph, number)
   }
+}
+
+// Whatever is baked comes back from its file unchanged.
+pub proof fn image_survives_its_file(graph: Graph, page_size: PageSize) {
+  require is_well_formed(graph)
+  claim if bake(graph, page_size) returns baked { decode(encode(baked)) == baked }
 }
 
 // A Loader can have any permitted base and any history, so these two cover every order of touches.
