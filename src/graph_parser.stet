@@ -1,8 +1,11 @@
 // Reads a graph from its text form, which README.md describes.
 
+must not panic
+
 import codec
 import ./graph { Graph, Object, Pointer, is_name }
-import ./units { Alignment, ImageSize, Offset, pointer_size }
+import ./rules { is_well_formed }
+import ./units { Alignment, ImageSize, Offset, max_image_size, pointer_size }
 
 pub table Problem      | message: Str {
   not_utf8             | "the line isn't UTF-8"
@@ -31,19 +34,31 @@ pub Mistake is Shown {
 // A pointer whose target may not have been declared yet.
 data Reference { line_number: Size, offset: Offset, target: Str, target_offset: u64 }
 
-data Draft {
+type Draft {
   line_number: Size,
   is_writable: Bool,
   alignment: Alignment,
   bytes: List<u8> = [],
   references: List<Reference> = [],
 }
+  claim @bytes.size <= max_image_size
+  claim every j, reference in @references {
+    @alignment % 8 == 0
+      and reference.offset % 8 == 0
+      and reference.offset + 8 <= @bytes.size
+      and every at in reference.offset..reference.offset + 8 { @bytes[at] == 0 }
+      and every i in 0..j { @references[i].offset < reference.offset }
+  }
 
 type Parser { drafts: Map<Str, Draft> = Map(), total_size: ImageSize = 0 }
+  claim every name, draft in @drafts { is_name(name) and draft.bytes.size <= @total_size }
 
 const blanks = ascii_set(" \t")
 
 pub fn parse(input: [u8]) -> Graph {
+  claim terminates
+  claim if succeeds { is_well_formed(result) }
+
   var parser = Parser {}, line_number = 0
   for bytes in input.split('\n') {
     line_number += 1
@@ -133,6 +148,8 @@ fn Parser.add_bytes(edit self, bytes: [u8], alignment: Alignment = 1) {
 }
 
 fn Parser.add_numbers(edit self, numbers: Str, width: Alignment) {
+  require width <= 8
+
   if numbers.is_empty() { fail Problem.bad_number }
   for word in numbers.words() {
     number = parse_number(word) else fail Problem.bad_number
@@ -183,8 +200,56 @@ fn parse_text(quoted: Str) -> List<u8>? {
 }
 
 fn resolve(take drafts: Map<Str, Draft>) -> Graph {
+  proved require every name, _ in drafts { is_name(name) }
+  claim if succeeds { is_well_formed(result) }
+
+  spec entries = drafts.entry_list()
+  prove every j, entry in entries {
+    every i in 0..j { entries[i].key != entry.key }
+  }
+
+  var pointers = pointers_by_draft(drafts), objects = List<Object>()
+  spec found = pointers
+  for index, (name, draft) in take drafts.into_list() {
+    invariant objects.size == index and pointers.size == found.size
+    invariant every i in index..found.size { pointers[i] == found[i] }
+    invariant every i, object in objects {
+      object.name == entries[i].key
+        and object.bytes == entries[i].value.bytes
+        and object.pointers == found[i]
+    }
+
+    Draft { is_writable, alignment, bytes, .. } = take draft
+    objects.push(Object { name, is_writable, alignment, bytes, pointers: pointers[index].take() })
+  }
+
+  Graph { objects }
+}
+
+// Whether there's a pointer in the place of each reference, and each one is inside its target.
+spec fn are_resolved(pointers: [Pointer], draft: Draft, drafts: Map<Str, Draft>) -> Bool {
+  pointers.size == draft.references.size and every i, pointer in pointers {
+    pointer.offset == draft.references[i].offset
+      and pointer.target < drafts.size
+      and pointer.target_offset < drafts.entry_list()[pointer.target].value.bytes.size
+  }
+}
+
+fn pointers_by_draft(drafts: Map<Str, Draft>) -> List<List<Pointer>> {
+  claim if succeeds {
+    result.size == drafts.size and every i, entry in drafts.entry_list() {
+      entry.value.bytes.size > 0 and are_resolved(result[i], entry.value, drafts)
+    }
+  }
+
   var pointers = List<List<Pointer>>()
-  for _, draft in drafts {
+  for index in 0..drafts.size {
+    invariant pointers.size == index and every i in 0..index {
+      draft = drafts.entry_list()[i].value
+      draft.bytes.size > 0 and are_resolved(pointers[i], draft, drafts)
+    }
+
+    draft = drafts.value_at(index)
     if draft.bytes.is_empty() {
       fail Mistake { line_number: draft.line_number, problem: :empty_object }
     }
@@ -192,13 +257,7 @@ fn resolve(take drafts: Map<Str, Draft>) -> Graph {
     pointers.push(draft.references.map(reference => look_up(drafts, reference)))
   }
 
-  var objects = List<Object>()
-  for index, (name, draft) in take drafts.into_list() {
-    Draft { is_writable, alignment, bytes, .. } = take draft
-    objects.push(Object { name, is_writable, alignment, bytes, pointers: pointers[index].take() })
-  }
-
-  Graph { objects }
+  pointers
 }
 
 fn look_up(drafts: Map<Str, Draft>, reference: Reference) -> Pointer {
