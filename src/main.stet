@@ -1,5 +1,7 @@
 // The command line. This is the only module that touches files or prints.
 
+must not panic
+
 import cli
 import io
 import system
