@@ -16,6 +16,7 @@ pub data Fixup { slot: Slot, target: Offset }
 
 pub fn word_at(page: [u8], slot: Slot) -> u64 {
   require slot < page.size / pointer_size
+  claim result == little_endian(page[8 * slot..8 * slot + 8])
 
   page.load_le64(slot * pointer_size)
 }

@@ -27,6 +27,7 @@ pub fn Image.page_count(self) -> Size { @chain_starts.size }
 
 pub fn Image.page(self, number: Size) -> [u8] {
   require number < @page_count()
+  claim result == @bytes[number * @page_size..(number + 1) * @page_size]
 
   @bytes.chunk(number, @page_size)
 }

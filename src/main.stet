@@ -8,9 +8,12 @@ import system
 import ./baker
 import ./graph_parser
 import ./graph_printer
+import ./image { Image }
 import ./image_file
+import ./loader { Loader }
 import ./readback
 import ./report
+import ./rules
 import ./steps { Step }
 import ./units { PageSize }
 
@@ -53,6 +56,17 @@ OutputIsInput is Shown {
 }
 
 fn bake(graph_path: Path, image_path: Path, page_size: PageSize) {
+  // What's saved is the file of an image that holds the graph that was read.
+  claim before io.save(_, contents, _) {
+    any graph_parser.parse(_) returned graph {
+      any baked: Image {
+        rules.is_baked_from(baked, graph)
+          and baked.page_size == page_size
+          and contents == image_file.file_of(baked)
+      }
+    }
+  }
+
   if io.is_same_file(graph_path, image_path) { fail OutputIsInput {} }
   baked = baker.bake(graph_parser.parse(io.read(graph_path)), page_size)
   summary = report.image_summary(baked)
@@ -61,6 +75,9 @@ fn bake(graph_path: Path, image_path: Path, page_size: PageSize) {
 }
 
 fn load(image_path: Path, options: LoadOptions) {
+  // Nothing but a step can write to a page.
+  claim never uses Loader.touch_to_write except [steps.load_and_run]
+
   image = image_file.decode(io.read(image_path))
   var loader = steps.load_and_run(image, options.base.value, options.steps)
   if options.trace { report.trace_lines(loader, line => Console.print(line)) }

@@ -3,8 +3,9 @@
 import ./baker { bake }
 import ./chain { Fixup, word_at }
 import ./graph { Graph, Object, Pointer, is_name }
+import ./graph_parser { parse }
 import ./image { Image, Symbol }
-import ./image_file { decode, encode }
+import ./image_file { decode, encode, has_valid_tables }
 import ./layout { ends_on_earlier_page }
 import ./loader { Loader, used_page_is_fixed }
 import ./units { Offset, PageSize }
@@ -216,10 +217,19 @@ pub proof fn chains_are_where_pointers_are(image: Image, graph: Graph) {
   }
 }
 
-// Whatever is baked comes back from its file unchanged.
-pub proof fn image_survives_its_file(graph: Graph, page_size: PageSize) {
-  require is_well_formed(graph)
-  claim if bake(graph, page_size) returns baked { decode(encode(baked)) == baked }
+// All that the claims about decoding, loading, the steps and reading back ask of an image.
+pub spec fn is_baked_from(image: Image, graph: Graph) -> Bool {
+  is_well_formed(graph)
+    and holds(image, graph)
+    and keeps_constants_apart(graph, image.offsets(), image.page_size)
+    and has_valid_tables(image)
+}
+
+// Whatever is baked from text comes back from its file unchanged, so those claims apply to it.
+pub proof fn image_survives_its_file(text: [u8], page_size: PageSize) {
+  claim if parse(text) returns graph and bake(graph, page_size) returns baked {
+    decode(encode(baked)) == baked and is_baked_from(baked, graph)
+  }
 }
 
 // A Loader can have any permitted base and any history, so these two cover every order of touches.
