@@ -1,4 +1,5 @@
 import ./baker
+import ./graph_parser { parse }
 import ./loader { Loader }
 import ./readback
 import ./samples { Pages, Sketch, graph_of }
@@ -26,6 +27,31 @@ test "the tables, worked by hand" {
 test "decoding undoes encoding" (sketches: List<Sketch>, pages: Pages) {
   baked = baker.bake(graph_of(sketches), pages.size)
   expect decode(encode(baked)) == baked
+}
+
+test "the largest page keeps its last slot and its alignment" {
+  source = parse("writable a align 65536\nzeros 65528\nptr a+65535")
+  file = encode(baker.bake(source, 65_536))
+  expect file[65_528..65_536] == [0xff, 0xff, 0, 0, 0, 0, 0, 0]
+  expect file[65_536..65_550] == [0xff, 0x1f, 0, 0, 0, 0, 0xff, 0xff, 0, 0, 16, 1, 'a', 0]
+  expect file[65_550..] == concat([[0, 0, 1, 0, 1, 0, 0, 0], "OBJIMG01"])
+
+  decoded = decode(file)
+  var loader = Loader(decoded, 0xffff_ffff_ffff_0000)
+  expect readback.read_graph(edit loader) == source
+  expect loader.contents(0).load_le64(65_528) == 0xffff_ffff_ffff_ffff
+}
+
+// test/largest.sh takes a whole image of this size through its file.
+test "the directory keeps offsets and sizes of 2 GiB and up" {
+  (offset, size) = each((1 << 31, 1), ((1 << 31) - 8, 9), ((1 << 32) - 1, 1), (0, 1 << 32))
+  symbols = [Symbol { name: "a", is_writable: true, alignment: 1, offset, size }]
+  var file = List<u8>()
+  put_symbols(edit file, symbols)
+  expect (Int(file.load_le32(0)), Int(file.load_le32(4))) == (offset, offset + size - 1)
+
+  var tables = cursor.new(file)
+  expect decode_symbols(edit tables, 1 << 32, 65_536) == symbols
 }
 
 test "a file that's cut short anywhere is refused" {

@@ -8,6 +8,7 @@ pub table Pages | size: PageSize {
   tiny          | 64
   small         | 256
   usual         | 4096
+  largest       | 65536
 }
 
 pub type Field = filler(count: u8, first_byte: u8) | pointer(target: u8, target_offset: u16)
