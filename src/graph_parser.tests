@@ -1,3 +1,9 @@
+import ./baker
+import ./image_file
+import ./loader { Loader }
+import ./readback
+import ./samples { Edit, damaged }
+
 fn bytes_of(fields: Str) -> Text { codec.hex(parse("readonly a\n{fields}").objects[0].bytes) }
 
 test bytes_of {
@@ -58,4 +64,101 @@ test mistake_in {
   "readonly a\nptr a+0xffffffffffffffff" => (2, :outside_target)
   "readonly a\nu8 1\nzeros 0x100000000"  => (3, :too_large)
   "readonly a\nzeros 0xffffffffffffffff" => (2, :too_large)
+}
+
+// Any text gives either a mistake on one of its lines, or a graph that comes back from its image.
+fn check_text(text: [u8]) {
+  parsed = parse(text) catch mistake {
+    expect 1 <= mistake.line_number <= text.count(byte => byte == '\n') + 1
+    return
+  }
+
+  page_size = max(parsed.objects.map(object => object.alignment).max() else 1, 64)
+  loaded = image_file.decode(image_file.encode(baker.bake(parsed, page_size)))
+  var loader = Loader(loaded, 1 << 16)
+  expect readback.read_graph(edit loader) == parsed
+}
+
+const keywords = [
+  "readonly", "writable", "ptr", "null", "u8", "u16", "u32", "u64", "text", "hex", "zeros", "",
+]
+
+// A size that's allowed but huge is left to test/largest.sh, since it takes gigabytes.
+const operands = [
+  " a",
+  " b",
+  " align",
+  "+",
+  " 0",
+  " 1",
+  " 8",
+  " 0x",
+  " ff",
+  " -1",
+  " 256",
+  " 65536",
+  " 0x100000001",
+  " 0xffffffffffffffff",
+  " 18446744073709551616",
+  ` "`,
+  `"`,
+  `\`,
+  `\n`,
+  "#",
+  "é",
+  "\t",
+  "\r",
+  "\0",
+]
+
+test "lines of keywords and odd operands never crash the parser" (lines: List<(u8, List<u8>)>) {
+  // The parser stops at its first mistake, so each line is only kept if it was accepted.
+  var text = "readonly a\nu8 1\n"
+  for (keyword, choices) in lines {
+    rest = choices.first_items(4).map(choice => operands[Int(choice) % operands.size]).join("")
+    longer = "{text}{keywords[Int(keyword) % keywords.size]}{rest}\n"
+    check_text(longer)
+    if mistake_in(longer) is none | some((_, :empty_object | :unknown_target)) { text = longer }
+  }
+}
+
+const television: [u8] = embed "../examples/tv.graph"
+
+test "a damaged graph never crashes the parser" (edits: List<Edit>) {
+  var text = copy television
+  for change in edits {
+    check_text(damaged(television, change))
+    text = damaged(text, change)
+    check_text(text)
+  }
+}
+
+test "bytes that aren't a graph never crash the parser" (bytes: List<u8>) { check_text(bytes) }
+
+type Plain = byte(u8) | half(u16) | word(u32) | long(u64) | null | zeros(u8) | quoted(Text)
+
+test "fields are laid out as in a C struct" (fields: List<Plain>) {
+  var text = "readonly a\nhex 01\n", bytes: List<u8> = [1], alignment = 1
+  for field in fields {
+    (line, stored, width): (Text, List<u8>, Int) = match field {
+      :byte(n) => ("u8 {n}", [n], 1)
+      :half(n) => ("u16 0x{n.hex(1)}", copy n.le_bytes()[..], 2)
+      :word(n) => ("u32 {n}", copy n.le_bytes()[..], 4)
+      :long(n) => ("u64 {n}", copy n.le_bytes()[..], 8)
+      :null => ("null", List.filled(8, u8(0)), 8)
+      :zeros(n) => ("zeros {n}", List.filled(Int(n), u8(0)), 1)
+      :quoted(words) => {
+        escaped = words.replace(`\`, `\\`).replace(`"`, `\"`).replace("\n", `\n`)
+        ("text \"{escaped}\"", concat([words, [0]]), 1)
+      }
+    }
+
+    text.add("  {line} # a comment\n")
+    while bytes.size % width != 0 { bytes.push(0) }
+    bytes.extend(stored)
+    alignment = max(alignment, width)
+  }
+
+  expect parse(text).objects
+    == [Object { name: "a", is_writable: false, alignment, bytes, pointers: [] }]
 }

@@ -52,3 +52,32 @@ fn object_of(name: Str, sketch: Sketch) -> Object {
   alignment = max(1 << sketch.alignment_bits, if pointers.is_empty() { 1 } else { 8 })
   Object { name, is_writable: sketch.is_writable, alignment, bytes, pointers }
 }
+
+// Damage to a file. A place is counted back from its end, where an image has its tables.
+pub type Edit =
+  | set(place: u16, byte: u8)
+  | insert(place: u16, byte: u8)
+  | remove(place: u16, count: u8)
+  | repeat(source: u16, place: u16, count: u8)
+
+pub fn damaged(file: [u8], change: Edit) -> List<u8> {
+  var bytes = copy file
+  if bytes.is_empty() { return bytes }
+  match change {
+    :set(place, byte) => bytes[index_of(file, place)] = byte
+    :insert(place, byte) => bytes.insert(index_of(file, place), byte)
+    :remove(place, count) => {
+      at = index_of(file, place)
+      bytes.remove_range(at, min(at + count, file.size))
+    }
+    :repeat(source, place, count) => {
+      at = index_of(file, place)
+      run = file[index_of(file, source)..].first_items(min(Int(count), file.size - at))
+      bytes[at..at + run.size].copy_from(run)
+    }
+  }
+
+  bytes
+}
+
+fn index_of(file: [u8], place: u16) -> Size { file.size - 1 - Int(place) % file.size }
