@@ -1,8 +1,11 @@
 import ./baker
 import ./graph_parser { parse }
+import ./graph_printer
 import ./loader { Loader }
 import ./readback
-import ./samples { Pages, Sketch, graph_of }
+import ./report
+import ./samples { Edit, Pages, Sketch, damaged, graph_of }
+import ./steps { Step }
 
 fn sample_file() -> List<u8> {
   menu = Sketch { is_writable: true, alignment_bits: 4, fields: [:filler(1, 7), :pointer(1, 2)] }
@@ -78,8 +81,8 @@ test "no damaged byte crashes the loader" {
     for bit in 0..8 {
       file[at] ^= u8(1) << bit
       {
-        damaged = decode(file)
-        var loader = Loader(damaged, 1 << 16)
+        decoded = decode(file)
+        var loader = Loader(decoded, 1 << 16)
         _ = readback.read_graph(edit loader)
       } catch _ {
         refused += 1
@@ -90,4 +93,77 @@ test "no damaged byte crashes the loader" {
   }
 
   expect refused >= 8 * signature.size
+}
+
+// Does all that `load` can with a file, and carries on after each refusal.
+fn check_file(file: List<u8>) {
+  decoded = decode(file) catch _ { return }
+  expect encode(decoded) == file
+
+  var loader = Loader(decoded, 0xffff_ffff_0000_0000), all_steps = List<Step>()
+  for symbol in decoded.symbols.first_items(4) {
+    all_steps.extend([:walk(symbol.name), :write(symbol.name), :read(symbol.name)])
+  }
+
+  for step in all_steps + [:all_pages] {
+    steps.run(edit loader, step) catch refusal { expect not "{refusal}".is_empty() }
+  }
+
+  var lines = 0
+  report.trace_lines(loader, _ => lines += 1)
+  expect lines == loader.used_pages.sum(number => 1 + loader.fixups(number).size)
+  expect report.load_summary(loader).lines().size == 4
+
+  // There's no checksum, so this may be another graph. But it's one that could have been baked.
+  found = readback.read_graph(edit loader) catch _ { return }
+  var dump = ""
+  graph_printer.each_line(found, line => dump.add("{line}\n"))
+  expect parse(dump) == found
+}
+
+test "a damaged file is refused, or holds some graph" (sketches: List<Sketch>, edits: List<Edit>) {
+  sound = encode(baker.bake(graph_of(sketches), 64))
+  var file = copy sound
+  for change in edits {
+    check_file(damaged(sound, change))
+    file = damaged(file, change)
+    check_file(file)
+  }
+}
+
+// Most damage to bytes is refused at once, so these changes are ones that `decode` tends to accept.
+type Forgery =
+  | link(page: u8, slot: u8, distance: u8, target: u16)
+  | start(page: u8, slot: u8)
+  | move(index: u8, offset: u16, size: u8)
+
+test "forged chains and entries are refused, or hold some graph" (
+  first: Sketch,
+  others: List<Sketch>,
+  forgeries: List<Forgery>,
+) {
+  Image { page_size, bytes, chain_starts, symbols } = baker.bake(graph_of([first] + others), 64)
+  var pages = copy bytes, starts = copy chain_starts, entries = copy symbols
+  for forgery in forgeries {
+    match forgery {
+      :link(page, slot, distance, target) => {
+        at = Int(page) % starts.size * 64 + Int(slot) % 8 * 8
+        pages.store_le32(at, u32(Int(target) % (pages.size + 1)))
+        pages.store_le32(at + 4, u32(distance % 9))
+      }
+      :start(page, slot) => starts[Int(page) % starts.size] = if slot % 9 == 8 {
+        none
+      } else {
+        Int(slot % 9)
+      }
+      :move(index, offset, size) => {
+        edit entry = entries[Int(index) % entries.size]
+        entry.offset = Int(offset) % pages.size
+        entry.size = min(Int(size) + 1, pages.size - entry.offset)
+        entry.alignment = entry.offset.gcd(entry.alignment)
+      }
+    }
+
+    check_file(encode(Image { page_size, bytes: pages, chain_starts: starts, symbols: entries }))
+  }
 }

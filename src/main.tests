@@ -120,6 +120,24 @@ test "a damaged page is reported when it's used" with scenarios {
   })
 }
 
+test "damaged tables get a message" with scenarios {
+  with_image(() => {
+    // The chain starts follow the seven pages, and the directory follows them.
+    file = read_file_bytes("tv.img") else panic("it was baked")
+    for (at, message) in [
+      (0x7007, "page 3 is damaged: its chain starts outside it"),
+      (0x700e + 9, "entry 0 of the image's directory is damaged"),
+      (file.size - 17, "the image's tables are incomplete"),
+      (file.size - 16, "the image's page size or number of pages is impossible"),
+    ] {
+      var damaged = copy file
+      damaged[at] = 'x'
+      write_file("damaged.img", damaged)
+      expect run_command("load damaged.img --base 4096") == refuses(message)
+    }
+  })
+}
+
 test "a dump is the same at any base, and bakes into the same image" with scenarios {
   with_image(() => {
     dump = run_command("load tv.img --base 4096 --dump")
