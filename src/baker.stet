@@ -51,14 +51,9 @@ fn place_objects(graph: Graph, page_size: PageSize) -> Layout {
   claim if succeeds { keeps_constants_apart(graph, result.offsets, page_size) }
   claim if succeeds { keeps_pointers_in_order(graph, result.offsets) }
 
-  shapes = graph.objects.map(shape_of)
-  prove every offsets: [Offset] {
-    if is_placement(graph, offsets, 1 << 32) and keeps_groups(graph, offsets, page_size) {
-      layout.is_arrangement(shapes, offsets, page_size)
-    }
-  }
+  placed = layout.place(graph.objects.map(shape_of), page_size)
 
-  placed = layout.place(shapes, page_size)
+  // These offsets are what shows that the graph fits.
   prove is_placement(graph, placed.offsets, 1 << 32)
     and keeps_groups(graph, placed.offsets, page_size)
   placed

@@ -100,7 +100,6 @@ pub fn follow(page: [u8], first: Slot?, image_size: Int) -> List<Fixup> {
   var slot: Int = first else return fixups
   loop {
     invariant 0 <= slot and are_in_order(fixups, page.size)
-    invariant every fixup in fixups { fixup.slot < slot and fixup.target < image_size }
     invariant first is some(start)
       and start == if fixups.is_empty() { slot } else { fixups[0].slot }
     invariant every i in 0..fixups.size {

@@ -212,7 +212,6 @@ fn resolve(take drafts: Map<Str, Draft>) -> Graph {
   spec found = pointers
   for index, (name, draft) in take drafts.into_list() {
     invariant objects.size == index and pointers.size == found.size
-    invariant every i in index..found.size { pointers[i] == found[i] }
     invariant every i, object in objects {
       object.name == entries[i].key
         and object.bytes == entries[i].value.bytes

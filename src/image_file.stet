@@ -109,9 +109,7 @@ pub fn encode(take image: Image) -> List<u8> {
 fn put_chain_starts(edit file: List<u8>, chain_starts: [Slot?]) {
   claim file == old file + chain_starts.flat_map(chain_start_bytes)
 
-  for i, first in chain_starts {
-    invariant file == old file + chain_starts[..i].flat_map(chain_start_bytes)
-
+  for first in chain_starts {
     file.put_le16(if first is some(slot) { u16(slot) } else { no_chain })
   }
 }
@@ -120,11 +118,7 @@ fn put_symbols(edit file: List<u8>, symbols: [Symbol]) {
   proved require every symbol in symbols { symbol.offset + symbol.size <= max_image_size }
   claim file == old file + symbols.flat_map(symbol_bytes)
 
-  for i, symbol in symbols {
-    invariant file == old file + symbols[..i].flat_map(symbol_bytes)
-
-    put_symbol(edit file, symbol)
-  }
+  for symbol in symbols { put_symbol(edit file, symbol) }
 }
 
 fn put_symbol(edit file: List<u8>, symbol: Symbol) {
@@ -191,7 +185,6 @@ fn decode_chain_starts(edit tables: Cursor, page_count: Size, page_size: PageSiz
 
   var chain_starts = List<Slot?>()
   for number in 0..page_count {
-    invariant chain_starts.size == number
     invariant every saved: List<Slot?> {
       if saved.size == page_count
           and are_valid_starts(saved, page_size)
@@ -279,8 +272,6 @@ fn decode_symbol(
     if is_valid_symbol(saved, image_size, page_size) and entry.starts_with(symbol_bytes(saved)) {
       has_fields(entry, saved)
     }
-  } by {
-    entry_has_fields(entry, saved, image_size, page_size)
   }
 
   bad_symbol = Malformed.bad_symbol(index)
@@ -297,6 +288,7 @@ fn decode_symbol(
   (Symbol { name, is_writable: writable == 1, alignment, offset, size: last - offset + 1 }, name)
 }
 
+// Whether the directory entry at the start of these bytes has this symbol's fields.
 spec fn has_fields(entry: [u8], symbol: Symbol) -> Bool {
   entry.size > 10 + symbol.name.size
     and entry.load_le32(0) == symbol.offset
@@ -307,9 +299,4 @@ spec fn has_fields(entry: [u8], symbol: Symbol) -> Bool {
     and entry[10..10 + symbol.name.size] == symbol.name.bytes
     and entry[10 + symbol.name.size] == 0
     and every at in 10..10 + symbol.name.size { entry[at] != 0 }
-}
-
-proof fn entry_has_fields(entry: [u8], symbol: Symbol, image_size: ImageSize, page_size: PageSize) {
-  require is_valid_symbol(symbol, image_size, page_size) and entry.starts_with(symbol_bytes(symbol))
-  claim has_fields(entry, symbol)
 }

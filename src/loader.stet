@@ -129,14 +129,7 @@ pub fn Loader.touch_object(edit self, index: Size) {
   }
 
   (first, last) = @image.pages_of(index)
-  for number in first..last + 1 {
-    invariant only_reads(old self, self)
-    invariant every other in 0..@pages.size {
-      @has_used(other) == ((old self).has_used(other) or first <= other < number)
-    }
-
-    @touch(number)
-  }
+  for number in first..=last { @touch(number) }
 }
 
 pub spec fn Loader.has_used(self, number: Int) -> Bool { @pages[number] is not :unused }

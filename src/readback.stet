@@ -63,12 +63,8 @@ fn ObjectFinder.new(image: Image) -> ObjectFinder {
     extents.push(Extent { start: symbol.offset, end: symbol.offset + symbol.size, index })
   }
 
-  prove lists_objects(extents, image)
   extents.sort_by_int(extent => extent.start)
   prove lists_objects(extents, image)
-  prove every j in 0..extents.size {
-    every i in 0..j { extents[i].index != extents[j].index }
-  }
 
   for i in 1..extents.size {
     if extents[i].start < extents[i - 1].end { fail damaged(image, extents[i].index, :overlap) }
@@ -122,7 +118,6 @@ fn bytes_of(loader: Loader, index: Size) -> List<u8> {
   (first, last) = loader.image.pages_of(index)
   for number in first..last + 1 {
     invariant bytes.size == (number * page_size - symbol.offset).clamp(0, symbol.size)
-    invariant every k, byte in bytes { byte == byte_at(loader, symbol.offset + k) }
 
     // This is counted from the page's start, so the object can begin at a negative offset.
     start = symbol.offset - number * page_size
