@@ -7,7 +7,7 @@ import ./chain
 import ./graph { Graph, Object, Pointer, pointers_fit }
 import ./image { Image }
 import ./loader { Loader, only_reads }
-import ./rules { has_blank_pointers, holds, is_in_pointer, stands_for }
+import ./rules { has_blank_pointers, holds, is_in_pointer }
 import ./units { ImageSize, Offset, pointer_size }
 
 // The ways in which an image's directory can disagree with itself, or with the chains.
