@@ -15,10 +15,12 @@ SPEC.md leaves these open. Each has the answer that the program gives today.
 1. I get back the graph that I baked, at every permitted base address.
 2. The order in which pages are touched never changes what I read.
 3. Each pointer is fixed exactly once, and no other byte is changed.
-4. A read-only object without pointers never shares a page with a pointer or a writable object.
+4. A read-only object without pointers never shares a page with a pointer or a writable object, so
+   its pages stay shared after any steps.
 5. A page becomes private only when it's used and has pointers, or when it's written. The report
    counts exactly those pages.
 6. A mistake in a graph or a malformed image gets a message, and never a crash.
+7. A graph that fits is baked, and a valid step on an undamaged image is accepted.
 
 ## Other rules
 - A name is made of ASCII letters, digits, `_` and `.`, and no two objects have the same one.

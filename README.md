@@ -64,22 +64,52 @@ and fixing all of its pages another 0.02 s. Everything is held in memory: an ima
 8 GiB or more.
 
 ## What's proved
-These hold for every graph that bakes. [src/rules.stet](src/rules.stet) has the main statements.
+These hold for every graph that the parser returns, at every page size. The main statements are in
+[src/rules.stet](src/rules.stet), and on `bake`, `load_and_run` and `read_graph`.
 
-- At every permitted base, and after any reads and writes, each pointer in a page that has been used
-  holds its target's address, and the objects' other bytes there are as they were baked.
-- Two loads at one base see the same bytes in a page that both have used, whatever their order.
-- Each pointer is fixed exactly once: the chains hold each of the graph's pointers once and nothing
-  else, and reading a page again changes nothing.
+**Baking and the file**
+- A graph is only refused by the baker if an object is aligned to more than a page, or there's no
+  way to fit its three groups, each in its order, into 4 GiB.
+- What `bake` saves is the file of an image of the parsed graph, and decoding that file gives the
+  same image. Its directory has each object's name, size, alignment and writable flag.
 - A read-only object without pointers shares no page with an object that's writable or has pointers.
   Objects are aligned, and don't overlap.
-- Loading uses no page. A page's first read makes it private exactly if it has a chain, and leaves
-  the other pages alone. The loader refuses no permitted base and no undamaged page.
-- No file can crash the code that decodes an image or fixes a page, and following a chain always
-  ends.
+
+**Loading such an image,** at any permitted base and after any steps
+- Reading the objects back, as `--dump` does, succeeds and gives exactly the graph that was baked.
+- Each pointer in a page that has been used holds its target's address, and the objects' other bytes
+  there are as they were baked. Two loads at one base see the same bytes in a page that both have
+  used, whatever their order.
+- Each pointer is fixed exactly once: the chains hold each of the graph's pointers once and nothing
+  else, and reading or writing a page again doesn't change its bytes.
+- A load is refused only for a base that isn't permitted, or a step that names a missing object or
+  page, or writes a read-only object. Those are always refused.
+- The pages that are used are exactly those that the steps ask for. For `--walk`, they're the pages
+  of the objects that the pointers lead to.
+- A page is private exactly if it's used and has a pointer, or is written. Every page of a read-only
+  object without pointers stays shared.
+- The report's numbers count exactly those pages, and the fix-ups made in them. The list that
+  `--trace` prints from has each used page once, and a page joins its end when it's first used.
+
+**For any input, however damaged**
+- Nothing makes the program panic. Running out of memory isn't covered, and a short graph such as
+  `zeros 0xffffffff` can ask for gigabytes.
+- Parsing, decoding, following a chain and a walk always end.
+- The loader refuses no read or write of a page whose own chain is undamaged.
+
+The proofs take Stet's libraries as given, and stop where the next list begins.
 
 ## What's only tested
-- Parsing and printing a graph's text, and that every graph that fits does bake.
-- That an image comes back from its file unchanged, with its objects' names, sizes and flags.
-- Turning addresses back into objects for `--walk` and `--dump`, even in a damaged image.
-- Which pages each step uses, the counts in the report, and the command line.
+- That the parser accepts all valid text, and gives the graph that the text means. It's only proved
+  that its graphs are well formed.
+- The text of a dump, a trace, the reports and the messages, and the counts that `bake` prints.
+- The command line, and that `load` passes its file, base and steps to the proved functions and
+  prints their results.
+- That the disk gets and returns the file's bytes, and that a failed `bake` leaves the old image.
+- That the file's layout and a link's bits are as their comments say. It's proved that the code that
+  writes them and the code that reads them agree.
+- That damage is refused where it can be seen, and with which message. The tests draw damaged and
+  forged images, and damaged graphs.
+
+test/large.sh runs a million objects through the built program, and test/largest.sh an image of
+4 GiB. That one is skipped unless 10 GiB of memory and 5 GiB of disk are free.
