@@ -7,3 +7,27 @@ printf 'readonly menu\n  ptr title\nreadonly title\n  text "Menu"\n' > tv.graph
 
 "$PROGRAM" bake tv.graph -o /dev/stdout | "$PROGRAM" load /dev/stdin --base 4096 --all > out
 grep -qx "pointers fixed  1" out
+
+# However the output is named, and wherever the streams lead, it gets the image and nothing else.
+expect_image() {
+  cmp tv.img got || { echo "that was -o $out $1"; exit 1; }
+  rm got
+}
+
+for out in /dev/stdout /dev/./stdout /dev/fd/1 /dev/stderr /dev/fd/2 /dev/fd/3; do
+  "$PROGRAM" bake tv.graph -o "$out" 2>&1 3>&1 | cat > got
+  expect_image "into a pipe"
+  "$PROGRAM" bake tv.graph -o "$out" > got 2>&1 3>&1
+  expect_image "into a file"
+done
+
+out=got
+"$PROGRAM" bake tv.graph -o got > got
+expect_image "with standard output there too"
+
+# The summary is still printed wherever it can't get into the image.
+echo "2 objects in 2 pages of 4096 bytes, 1 with pointers" | cmp - summary
+for out in got /dev/stderr /dev/null; do
+  "$PROGRAM" bake tv.graph -o "$out" 2> got | cmp summary -
+  [ "$out" = /dev/null ] || expect_image "with standard output elsewhere"
+done
