@@ -35,4 +35,5 @@ SPEC.md leaves these open. Each has the answer that the program gives today.
 - `--write` makes pages private, but stores no new value. `load` never changes the image's file.
 - A damaged chain is only reported when its page is first used. Overlapping objects, and pointers
   that don't match the objects, are only reported by `--walk` and `--dump`.
-- `bake` replaces its output all at once or not at all, and refuses to write over its own graph.
+- `bake` replaces a file all at once or not at all, and refuses to write over its own graph.
+- `bake -o /dev/stdout` prints the image alone, without the summary.

@@ -70,8 +70,11 @@ fn bake(graph_path: Path, image_path: Path, page_size: PageSize) {
   if io.is_same_file(graph_path, image_path) { fail OutputIsInput {} }
   baked = baker.bake(graph_parser.parse(io.read(graph_path)), page_size)
   summary = report.image_summary(baked)
+
+  // The summary would spoil an image that goes to standard output.
+  is_printed = io.is_same_file(image_path, "/dev/stdout")
   io.save(image_path, image_file.encode(baked))
-  Console.print(summary)
+  if not is_printed { Console.print(summary) }
 }
 
 fn load(image_path: Path, options: LoadOptions) {
