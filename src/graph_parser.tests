@@ -162,3 +162,8 @@ test "fields are laid out as in a C struct" (fields: List<Plain>) {
   expect parse(text).objects
     == [Object { name: "a", is_writable: false, alignment, bytes, pointers: [] }]
 }
+
+test "a file whose lines end in a carriage return alone isn't read as one long comment" {
+  expect parse("# The menus\rreadonly a\r  u8 1\r") fails Mistake { line_number: 1, .. }
+  expect parse("readonly a\n  u8 1  # rows\r  u8 2\n") fails Mistake { line_number: 2, .. }
+}
