@@ -167,3 +167,30 @@ test "a file whose lines end in a carriage return alone isn't read as one long c
   expect parse("# The menus\rreadonly a\r  u8 1\r") fails Mistake { line_number: 1, .. }
   expect parse("readonly a\n  u8 1  # rows\r  u8 2\n") fails Mistake { line_number: 2, .. }
 }
+
+table Ending | text: Str {
+  lf         | "\n"
+  cr_lf      | "\r\n"
+  cr         | "\r"
+}
+
+test "no line ending changes the graph, and only a lone carriage return is refused" (
+  changes: List<(u8, Ending, Bool)>,
+) {
+  lines =
+    television.utf8_lossy().lines().filter(line => not line.is_blank()).map(line => Text(line))
+  var endings = List.filled(lines.size, (Ending.lf, false)), text = ""
+  for (index, ending, has_comment) in changes {
+    endings[Int(index) % (lines.size - 1)] = (ending, has_comment)
+  }
+
+  for i, (ending, has_comment) in endings {
+    text.add("{lines[i]}{if has_comment { " # a comment" } else { "" }}{ending.text}")
+  }
+
+  if endings.find_where(((ending, _)) => ending == :cr) is some(first) {
+    expect mistake_in(text) is some((line_number, _)) and line_number == first + 1
+  } else {
+    expect parse(text) == parse(television)
+  }
+}
