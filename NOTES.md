@@ -23,6 +23,8 @@ SPEC.md leaves these open. Each has the answer that the program gives today.
 7. A graph that fits is baked, and a valid step on an undamaged image is accepted.
 
 ## Other rules
+- A graph's lines end in LF or CR LF. A carriage return inside a line is refused, unless it's in
+  quoted text.
 - A name is made of ASCII letters, digits, `_` and `.`, and no two objects have the same one.
 - An object can't be aligned to more than a page, since a base needn't be.
 - No padding is added to an object's end, so its size needn't be a multiple of its alignment.

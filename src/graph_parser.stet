@@ -9,6 +9,7 @@ import ./units { Alignment, ImageSize, Offset, max_image_size, pointer_size }
 
 pub table Problem      | message: Str {
   not_utf8             | "the line isn't UTF-8"
+  lone_carriage_return | "a line has to end in LF or CR LF, and not in CR alone"
   unknown_keyword      | "expected readonly, writable, ptr, null, u8, u16, u32, u64, text, hex or zeros"
   bad_heading          | "expected the object's name, and then `align N` or nothing"
   bad_name             | "a name is made of ASCII letters, digits, _ and ."
@@ -85,6 +86,7 @@ fn Parser.add_line(edit self, line: Str, line_number: Size) {
 
   (keyword, rest) = line.cut('#').0.cut_in(blanks)
   value = (rest else "").trim()
+  if keyword != "text" { check_is_one_line(line) }
   match keyword {
     "" => {}
     "readonly" => @add_object(value, is_writable: false, line_number)
@@ -99,7 +101,7 @@ fn Parser.add_line(edit self, line: Str, line_number: Size) {
     "u32" => @add_numbers(value, 4)
     "u64" => @add_numbers(value, 8)
     // Text can have a # in it, so it's read from the whole line.
-    "text" => @add_bytes(parse_text(line.trim_prefix("text").trim()) else fail Problem.bad_text)
+    "text" => @add_bytes(parse_text(line.trim_prefix("text").trim()))
     "hex" => @add_bytes(parse_hex(value) else fail Problem.bad_hex)
     "zeros" => {
       count = parse_number(value) else fail Problem.bad_number
@@ -107,6 +109,12 @@ fn Parser.add_line(edit self, line: Str, line_number: Size) {
     }
     else => fail Problem.unknown_keyword
   }
+}
+
+// An editor may show a carriage return as a line break, so what follows one mustn't be taken for
+// more of a comment. Only quoted text may have one.
+fn check_is_one_line(unquoted: [u8]) {
+  if unquoted.has('\r') { fail Problem.lone_carriage_return }
 }
 
 fn Parser.add_object(edit self, heading: Str, is_writable: Bool, line_number: Size) {
@@ -177,26 +185,28 @@ fn parse_hex(value: Str) -> List<u8>? {
 }
 
 // Returns the bytes of quoted text, and the zero that ends them. Only a comment may follow it.
-fn parse_text(quoted: Str) -> List<u8>? {
-  inside = try quoted.bytes.strip_prefix(`"`)
+fn parse_text(quoted: Str) -> List<u8> {
+  inside = quoted.bytes.strip_prefix(`"`) else fail Problem.bad_text
   var bytes = List<u8>(), is_escaped = false
   for at, byte in inside {
     match (is_escaped, byte) {
       (false, '"') => {
-        if inside[at + 1..].trim() is not [] | ['#', ..] { return none }
+        after = inside[at + 1..]
+        check_is_one_line(after)
+        if after.trim() is not [] | ['#', ..] { fail Problem.bad_text }
         bytes.push(0)
         return bytes
       }
       (false, '\\') => {}
       (false, _) | (true, '"' | '\\') => bytes.push(byte)
       (true, 'n') => bytes.push('\n')
-      (true, _) => return none
+      (true, _) => fail Problem.bad_text
     }
 
     is_escaped = not is_escaped and byte == '\\'
   }
 
-  none
+  fail Problem.bad_text
 }
 
 fn resolve(take drafts: Map<Str, Draft>) -> Graph {

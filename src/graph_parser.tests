@@ -14,6 +14,7 @@ test bytes_of {
   "hex 0aFF 10 # a comment"       => "0aff10"
   "\tzeros\t2\r\nzeros 0\n\n#"    => "0000"
   `text "é#\"\\\n" # a "comment"` => "c3a923225c0a00"
+  "text \"a\rb\"\r\n"             => "610d6200"
   `text ""`                       => "00"
 }
 
@@ -189,7 +190,7 @@ test "no line ending changes the graph, and only a lone carriage return is refus
   }
 
   if endings.find_where(((ending, _)) => ending == :cr) is some(first) {
-    expect mistake_in(text) is some((line_number, _)) and line_number == first + 1
+    expect mistake_in(text) == (first + 1, :lone_carriage_return)
   } else {
     expect parse(text) == parse(television)
   }
