@@ -195,3 +195,7 @@ test "no line ending changes the graph, and only a lone carriage return is refus
     expect parse(text) == parse(television)
   }
 }
+
+test "a byte-order mark at the start of a graph is skipped" {
+  expect parse(concat([[0xef, 0xbb, 0xbf], television])) == parse(television)
+}
