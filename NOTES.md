@@ -24,7 +24,7 @@ SPEC.md leaves these open. Each has the answer that the program gives today.
 
 ## Other rules
 - A graph's lines end in LF or CR LF. A carriage return inside a line is refused, unless it's in
-  quoted text.
+  quoted text. A byte-order mark at the start of the file is skipped.
 - A name is made of ASCII letters, digits, `_` and `.`, and no two objects have the same one.
 - An object can't be aligned to more than a page, since a base needn't be.
 - No padding is added to an object's end, so its size needn't be a multiple of its alignment.

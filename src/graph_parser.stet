@@ -55,13 +55,15 @@ type Parser { drafts: Map<Str, Draft> = Map(), total_size: ImageSize = 0 }
   claim every name, draft in @drafts { is_name(name) and draft.bytes.size <= @total_size }
 
 const blanks = ascii_set(" \t")
+const byte_order_mark = "\u{feff}"
 
 pub fn parse(input: [u8]) -> Graph {
   claim terminates
   claim if succeeds { is_well_formed(result) }
 
+  text = input.strip_prefix(byte_order_mark) else input
   var parser = Parser {}, line_number = 0
-  for bytes in input.split('\n') {
+  for bytes in text.split('\n') {
     line_number += 1
     line = bytes.utf8() else fail Mistake { line_number, problem: :not_utf8 }
     parser.add_line(line.trim(), line_number) catch problem {
