@@ -120,6 +120,17 @@ test "a damaged page is reported when it's used" with scenarios {
   })
 }
 
+test "a dump refuses a pointer that the directory leaves out" with scenarios {
+  with_image(() => {
+    // One flipped bit makes the screen end 16 bytes sooner, before its second pointer.
+    var file = read_file_bytes("tv.img") else panic("it was baked")
+    file[0x7012] ^= 0x10
+    write_file("tv.img", file)
+    expect run_command("load tv.img --base 4096 --dump")
+      == refuses("page 3 is damaged: it has a pointer that isn't in any object")
+  })
+}
+
 test "damaged tables get a message" with scenarios {
   with_image(() => {
     // The chain starts follow the seven pages, and the directory follows them.
