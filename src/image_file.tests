@@ -119,6 +119,24 @@ fn check_file(file: List<u8>) {
   var dump = ""
   graph_printer.each_line(found, line => dump.add("{line}\n"))
   expect parse(dump) == found
+
+  // And its pointers are exactly those that a program would find in the pages.
+  expect steps.run(edit loader, :all_pages) succeeds
+  var in_pages = List<(Int, Int)>(), in_dump = List<(Int, Int)>()
+  for number in 0..decoded.page_count() {
+    for fixup in loader.fixups(number) {
+      in_pages.push((number * decoded.page_size + 8 * fixup.slot, fixup.target))
+    }
+  }
+
+  for index, object in found.objects {
+    for pointer in object.pointers {
+      field = decoded.symbols[index].offset + pointer.offset
+      in_dump.push((field, decoded.symbols[pointer.target].offset + pointer.target_offset))
+    }
+  }
+
+  expect in_dump.sorted() == in_pages
 }
 
 test "a damaged file is refused, or holds some graph" (sketches: List<Sketch>, edits: List<Edit>) {
