@@ -36,6 +36,7 @@ SPEC.md leaves these open. Each has the answer that the program gives today.
   refuses a read-only one.
 - `--write` makes pages private, but stores no new value. `load` never changes the image's file.
 - A damaged chain is only reported when its page is first used. Overlapping objects, and pointers
-  that don't match the objects, are only reported by `--walk` and `--dump`.
+  that don't match the objects, are only reported by `--walk` and `--dump`. A walk checks the
+  pointers inside the objects that it reads, and a dump checks every pointer of every page.
 - `bake` replaces a file all at once or not at all, and refuses to write over its own graph.
 - `bake -o /dev/stdout` prints the image alone, without the summary.

@@ -132,6 +132,16 @@ pub fn Loader.touch_object(edit self, index: Size) {
   for number in first..=last { @touch(number) }
 }
 
+pub fn Loader.touch_all(edit self) {
+  claim only_reads(old self, self)
+  claim if @image.is_undamaged() { succeeds }
+  claim if succeeds {
+    every number in 0..@pages.size { @has_used(number) }
+  }
+
+  for number in 0..@pages.size { @touch(number) }
+}
+
 pub spec fn Loader.has_used(self, number: Int) -> Bool { @pages[number] is not :unused }
 pub spec fn Loader.is_private(self, number: Int) -> Bool { @pages[number] is :private(_) }
 

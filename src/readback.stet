@@ -23,6 +23,14 @@ pub DamagedObject is Shown {
   fn text(self) -> Text { "object {@name} is damaged: {@mismatch.message}" }
 }
 
+pub data OrphanPointer { number: Size }
+
+pub OrphanPointer is Shown {
+  fn text(self) -> Text {
+    "page {@number} is damaged: it has a pointer that isn't in any object"
+  }
+}
+
 data Extent { start: Offset, end: ImageSize, index: Size }
 
 // Finds the object that's at an offset.
@@ -338,8 +346,31 @@ pub fn read_graph(edit loader: Loader) -> Graph {
     objects.push(read_object(edit loader, finder, index))
   }
 
+  loader.touch_all()
+  for number in 0..loader.pages.size { check_for_orphans(loader, finder, number) }
+
   // allow(slow-guard): it's one pass for a whole image.
   Graph { objects }
+}
+
+// Reading the objects only meets the pointers that are inside them, so this looks for any other.
+fn check_for_orphans(loader: Loader, finder: ObjectFinder, number: Size) {
+  proved require number < loader.pages.size and loader.has_used(number)
+  proved require finder.is_for(loader.image)
+  claim every graph: Graph {
+    if holds(loader.image, graph) { succeeds }
+  }
+
+  prove every graph: Graph {
+    if holds(loader.image, graph) { rules.are_fixups_in_objects(loader, number) }
+  } by {
+    rules.fixups_are_in_objects(loader, graph, number)
+  }
+
+  for fixup in loader.fixups(number) {
+    at = number * loader.image.page_size + fixup.slot * pointer_size
+    if finder.extent_at(at) is none { fail OrphanPointer { number } }
+  }
 }
 
 // Whether the page has part of the root, or of an object that its pointers lead to.

@@ -291,16 +291,7 @@ pub proof fn fixups_are_pointers(loader: Loader, graph: Graph, i: Size, number: 
   require number < loader.pages.size and loader.has_used(number)
   claim matches_fixups(loader, graph, i, number)
 
-  prove every pages: [List<Fixup>] {
-    if chains_hold_pointers(loader.image, graph, pages) { pages[number] == loader.fixups(number) }
-  } by {
-    chain.chain_is_unique(
-      loader.image.page(number),
-      loader.image.chain_starts[number],
-      pages[number],
-      loader.fixups(number),
-    )
-  }
+  fixups_are_the_chain(loader, number)
 
   // A fix-up that stands for another object's pointer is inside that object, and so not in this
   // one.
@@ -318,5 +309,50 @@ pub proof fn fixups_are_pointers(loader: Loader, graph: Graph, i: Size, number: 
         stands_for(fixup, number * loader.image.page_size, offsets, j, pointer)
       }
     }
+  }
+}
+
+// Whether each pointer that was fixed in this page begins inside some object.
+pub spec fn are_fixups_in_objects(loader: Loader, number: Size) -> Bool {
+  every fixup in loader.fixups(number) {
+    at = number * loader.image.page_size + 8 * fixup.slot
+    any symbol in loader.image.symbols { symbol.offset <= at < symbol.offset + symbol.size }
+  }
+}
+
+pub proof fn fixups_are_in_objects(loader: Loader, graph: Graph, number: Size) {
+  require holds(loader.image, graph) and number < loader.pages.size and loader.has_used(number)
+  claim are_fixups_in_objects(loader, number)
+
+  fixups_are_the_chain(loader, number)
+  spec offsets = loader.image.offsets()
+  prove every fixup in loader.fixups(number) {
+    any j, other in graph.objects {
+      any pointer in other.pointers {
+        stands_for(fixup, number * loader.image.page_size, offsets, j, pointer)
+      }
+    }
+  }
+
+  prove every j, other in graph.objects {
+    every pointer in other.pointers {
+      symbol = loader.image.symbols[j]
+      symbol.offset <= offsets[j] + pointer.offset < symbol.offset + symbol.size
+    }
+  }
+}
+
+proof fn fixups_are_the_chain(loader: Loader, number: Size) {
+  require number < loader.pages.size and loader.has_used(number)
+
+  claim every fixups: [Fixup] {
+    if loader.image.has_chain(number, fixups) { fixups == loader.fixups(number) }
+  } by {
+    chain.chain_is_unique(
+      loader.image.page(number),
+      loader.image.chain_starts[number],
+      fixups,
+      loader.fixups(number),
+    )
   }
 }

@@ -5,7 +5,7 @@ must not panic
 import cli
 import ./graph { Graph }
 import ./image { Image }
-import ./loader { Loader, continues, is_permitted, only_reads }
+import ./loader { Loader, continues, is_permitted }
 import ./readback { is_on_walk }
 import ./rules { has_distinct_names, has_pointer_in, holds, is_constant, keeps_constants_apart }
 
@@ -176,7 +176,7 @@ pub fn run(edit loader: Loader, step: Step) {
       if number >= loader.pages.size { fail BadStep.no_page(number) }
       loader.touch(number)
     }
-    :all_pages => read_all(edit loader)
+    :all_pages => loader.touch_all()
   }
 }
 
@@ -206,16 +206,6 @@ fn write_object(edit loader: Loader, index: Size) {
 
     loader.touch_to_write(number)
   }
-}
-
-fn read_all(edit loader: Loader) {
-  claim only_reads(old loader, loader)
-  claim if loader.image.is_undamaged() { succeeds }
-  claim if succeeds {
-    every number in 0..loader.pages.size { loader.has_used(number) }
-  }
-
-  for number in 0..loader.pages.size { loader.touch(number) }
 }
 
 fn find(loader: Loader, name: Str) -> Size {
