@@ -34,3 +34,13 @@ code=0
 "$PROGRAM" load large.img --base 0xfffffffffe91c000 2> err || code=$?
 test "$code" = 1
 grep -q "doesn't fit" err
+
+# Each of these runs takes a few seconds at most, so one that goes on for 30 is stopped.
+load_briefly() (
+  ulimit -t 30
+  "$PROGRAM" load large.img --base 0x1000 "$@" > out
+)
+
+# Every menu leads to all the others, so the first walk leaves nothing for the rest.
+load_briefly $(seq -f '--walk menu%.0f' 0 99)
+tail -n 4 expected | diff - out
