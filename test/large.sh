@@ -44,3 +44,16 @@ load_briefly() (
 # Every menu leads to all the others, so the first walk leaves nothing for the rest.
 load_briefly $(seq -f '--walk menu%.0f' 0 99)
 tail -n 4 expected | diff - out
+
+# No step that names an object or a page may go through the whole image, as 30,000 of them would
+# then take minutes. These name the last objects, which a search from the start is slowest to find.
+load_briefly $(seq -f '--read title%.0f' 470000 499999)
+grep -qx 'shared pages    5861 (119 read, 5742 unused)' out
+load_briefly $(seq -f '--walk title%.0f' 470000 499999)
+grep -qx 'shared pages    5861 (119 read, 5742 unused)' out
+load_briefly $(seq -f '--write menu%.0f' 410001 3 499998)
+grep -qx 'private pages   704 of 5861 (704 fixed up, 0 only written)' out
+load_briefly $(seq -f '--walk menu%.0f' 470000 499999)
+tail -n 4 expected | diff - out
+load_briefly $(seq 0 29999 | awk '{ print "--page", $1 % 5861 }')
+tail -n 4 expected | diff - out
