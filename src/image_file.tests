@@ -100,13 +100,14 @@ fn check_file(file: List<u8>) {
   decoded = decode(file) catch _ { return }
   expect encode(decoded) == file
 
-  var loader = Loader(decoded, 0xffff_ffff_0000_0000), all_steps = List<Step>()
+  var loader = Loader(decoded, 0xffff_ffff_0000_0000), cache = steps.Cache(decoded)
+  var all_steps = List<Step>()
   for symbol in decoded.symbols.first_items(4) {
     all_steps.extend([:walk(symbol.name), :write(symbol.name), :read(symbol.name)])
   }
 
   for step in all_steps + [:all_pages] {
-    steps.run(edit loader, step) catch refusal { expect not "{refusal}".is_empty() }
+    steps.run(edit loader, edit cache, step) catch refusal { expect not "{refusal}".is_empty() }
   }
 
   var lines = 0
@@ -121,7 +122,7 @@ fn check_file(file: List<u8>) {
   expect parse(dump) == found
 
   // And its pointers are exactly those that a program would find in the pages.
-  expect steps.run(edit loader, :all_pages) succeeds
+  expect steps.run(edit loader, edit cache, :all_pages) succeeds
   var in_pages = List<(Int, Int)>(), in_dump = List<(Int, Int)>()
   for number in 0..decoded.page_count() {
     for fixup in loader.fixups(number) {

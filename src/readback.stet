@@ -380,9 +380,31 @@ pub spec fn is_on_walk(image: Image, graph: Graph, root: Int, number: Int) -> Bo
   }
 }
 
-// Reads an object, and each one that its pointers lead to, nearest first.
-pub fn walk(edit loader: Loader, root: Size) {
+// What the walks of one load have found so far, so that the next needn't find it again.
+pub type Walks { finder: ObjectFinder, is_reached: List<Bool> }
+
+// Whether each object that was reached has been read, and so has all that it leads to.
+pub spec fn Walks.is_for(self, loader: Loader) -> Bool {
+  @finder.is_for(loader.image)
+    and @is_reached.size == loader.image.symbols.size
+    and every index in 0..@is_reached.size {
+      not @is_reached[index] or has_used_object(loader, index)
+    }
+    and every graph: Graph {
+      if holds(loader.image, graph) { graph.is_closed(@is_reached) }
+    }
+}
+
+fn Walks.new(image: Image) -> Walks {
+  Walks { finder: ObjectFinder(image), is_reached: List.filled(image.symbols.size, false) }
+}
+
+// Reads an object, and each one that its pointers lead to, nearest first. It skips those that
+// earlier walks have read. If it fails halfway, those walks are forgotten.
+pub fn walk(edit loader: Loader, edit walks: Walks?, root: Size) {
   require root < loader.image.symbols.size
+  proved require if walks is some(found) { found.is_for(loader) }
+  claim if walks is some(found) { found.is_for(loader) }
   claim terminates
   claim only_reads(old loader, loader)
   claim every graph: Graph {
@@ -394,16 +416,22 @@ pub fn walk(edit loader: Loader, root: Size) {
     }
   }
 
-  finder = ObjectFinder(loader.image)
-  var is_reached = List.filled(loader.image.symbols.size, false), waiting = Deque<Size>()
+  earlier = walks.take() else Walks(loader.image)
+  finder = take earlier.finder
+  var is_reached = take earlier.is_reached, waiting = Deque<Size>()
+  spec was_reached = is_reached
+  spec var is_read = is_reached
+  if not is_reached[root] { waiting.push_back(root) }
   is_reached[root] = true
-  waiting.push_back(root)
-  spec var is_read = List.filled(loader.image.symbols.size, false)
   while waiting.pop_front() is some(index) {
     decreases waiting.size + is_reached.count(is_marked => not is_marked)
     invariant only_reads(old loader, loader) and is_reached.size == loader.image.symbols.size
     invariant is_read.size == is_reached.size and is_reached[root]
-    invariant every other in waiting { other < is_reached.size and is_reached[other] }
+    invariant every other in waiting {
+      other < is_reached.size and is_reached[other] and not was_reached[other]
+    }
+
+    invariant every other in 0..is_reached.size { is_read[other] or not was_reached[other] }
     invariant every other in 0..is_reached.size {
       is_reached[other] == (is_read[other] or waiting.items().has(other))
     }
@@ -418,7 +446,7 @@ pub fn walk(edit loader: Loader, root: Size) {
     invariant every graph: Graph {
       if holds(loader.image, graph) {
         every other, object in graph.objects {
-          (not is_reached[other] or graph.leads_to(root, other))
+          (not is_reached[other] or was_reached[other] or graph.leads_to(root, other))
             and (not is_read[other]
               or every pointer in object.pointers { is_reached[pointer.target] })
         }
@@ -433,6 +461,8 @@ pub fn walk(edit loader: Loader, root: Size) {
   prove every graph: Graph {
     if holds(loader.image, graph) { graph.is_closed(is_reached) }
   }
+
+  walks = Walks { finder, is_reached }
 }
 
 // Marks the pointers' targets, and queues those that weren't marked yet.

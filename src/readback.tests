@@ -49,9 +49,12 @@ test "a walk ends on a cycle, and uses only the pages that it reaches" {
     [:pointer(3, 0), :pointer(0, 0)],
     [:pointer(3, 0)],
   ])
-  var loader = Loader(baked, 64)
-  walk(edit loader, 2)
+  var loader = Loader(baked, 64), walks: Walks? = none
+  walk(edit loader, edit walks, 2)
   expect loader.used_pages == [2, 3, 0]
+  walk(edit loader, edit walks, 0)
+  walk(edit loader, edit walks, 1)
+  expect loader.used_pages == [2, 3, 0, 1]
 }
 
 // Reads an image that has a byte at offset 0 and a pointer to it at 64, with another directory.

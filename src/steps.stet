@@ -6,7 +6,7 @@ import cli
 import ./graph { Graph }
 import ./image { Image }
 import ./loader { Loader, continues, is_permitted }
-import ./readback { is_on_walk }
+import ./readback { Walks, is_on_walk }
 import ./rules { has_distinct_names, has_pointer_in, holds, is_constant, keeps_constants_apart }
 
 pub type Step =
@@ -87,6 +87,33 @@ pub spec fn shares_constants(loader: Loader, graph: Graph) -> Bool {
   }
 }
 
+// What the steps of one load remember, so that none of them has to go through the whole image.
+pub type Cache { indexes_by_name: Map<Str, Size>, walks: Walks? = none }
+
+pub fn Cache.new(image: Image) -> Cache {
+  claim indexes_names(result.indexes_by_name, image)
+
+  var indexes_by_name = Map<Str, Size>()
+  for index, symbol in image.symbols { indexes_by_name.put(symbol.name, index) }
+  Cache { indexes_by_name }
+}
+
+spec fn Cache.is_for(self, loader: Loader) -> Bool {
+  indexes_names(@indexes_by_name, loader.image)
+    and if @walks is some(found) { found.is_for(loader) }
+}
+
+spec fn indexes_names(indexes_by_name: Map<Str, Size>, image: Image) -> Bool {
+  every symbol in image.symbols { indexes_by_name.has(symbol.name) }
+    and every name, index in indexes_by_name {
+      index < image.symbols.size and image.symbols[index].name == name
+    }
+}
+
+fn Cache.find(self, name: Str) -> Size {
+  @indexes_by_name.get(name) else fail BadStep.no_object(name)
+}
+
 // Loads an image, and runs the steps in order.
 pub fn load_and_run(image: Image, base: u64, steps: [Step]) -> Loader {
   claim if succeeds { identical(result.image, image) and result.base == base }
@@ -115,8 +142,10 @@ pub fn load_and_run(image: Image, base: u64, steps: [Step]) -> Loader {
     constants_stay_shared(result, graph, steps)
   }
 
-  var loader = Loader(image, base)
+  var loader = Loader(image, base), cache = Cache(image)
   for count, step in steps {
+    invariant cache.is_for(loader)
+
     // The claims above hold for the steps so far.
     invariant every graph: Graph {
       if holds(image, graph) and has_distinct_names(graph) {
@@ -125,15 +154,17 @@ pub fn load_and_run(image: Image, base: u64, steps: [Step]) -> Loader {
       }
     }
 
-    run(edit loader, step)
+    run(edit loader, edit cache, step)
   }
 
   loader
 }
 
-pub fn run(edit loader: Loader, step: Step) {
+pub fn run(edit loader: Loader, edit cache: Cache, step: Step) {
   spec image = (old loader).image
 
+  proved require cache.is_for(loader)
+  claim cache.is_for(loader)
   claim continues(old loader, loader)
   claim every graph: Graph {
     if holds(image, graph) and has_distinct_names(graph) {
@@ -165,13 +196,16 @@ pub fn run(edit loader: Loader, step: Step) {
   }
 
   match step {
-    :read(name) => loader.touch_object(find(loader, name))
+    :read(name) => loader.touch_object(cache.find(name))
     :write(name) => {
-      index = find(loader, name)
+      index = cache.find(name)
       if not loader.image.symbols[index].is_writable { fail BadStep.read_only(name) }
       write_object(edit loader, index)
     }
-    :walk(name) => readback.walk(edit loader, find(loader, name))
+    :walk(name) => {
+      root = cache.find(name)
+      readback.walk(edit loader, edit cache.walks, root)
+    }
     :page(number) => {
       if number >= loader.pages.size { fail BadStep.no_page(number) }
       loader.touch(number)
@@ -206,10 +240,6 @@ fn write_object(edit loader: Loader, index: Size) {
 
     loader.touch_to_write(number)
   }
-}
-
-fn find(loader: Loader, name: Str) -> Size {
-  loader.image.symbols.find_where(symbol => symbol.name == name) else fail BadStep.no_object(name)
 }
 
 proof fn constants_stay_shared(loader: Loader, graph: Graph, steps: [Step]) {

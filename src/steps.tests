@@ -14,17 +14,18 @@ test "the report and the trace have the pages that a plain model uses and makes 
   source = graph_of([first] + others)
   objects = source.objects
   baked = baker.bake(source, pages.size)
-  var loader = Loader(baked, 1 << 20), used = Set<Int>(), written = Set<Int>()
+  var loader = Loader(baked, 1 << 20), cache = Cache(baked)
+  var used = Set<Int>(), written = Set<Int>()
   total = baked.bytes.size / pages.size
   for (use, choice) in uses {
     index = Int(choice) % objects.size
     name = objects[index].name
     if use == :write and not objects[index].is_writable {
-      expect run(edit loader, :write(name)) fails BadStep.read_only(_)
+      expect run(edit loader, edit cache, :write(name)) fails BadStep.read_only(_)
       continue
     }
 
-    run(edit loader, match use {
+    run(edit loader, edit cache, match use {
       :read => :read(name)
       :write => :write(name)
       :walk => :walk(name)
