@@ -8,7 +8,7 @@ import ./layout { Group, Layout, Shape }
 import ./rules {
   chains_hold_pointers, has_contents, holds, is_in_fixup, keeps_data, is_listed,
   lists_every_pointer, lists_only_pointers, is_placement, keeps_constants_apart,
-  keeps_pointers_in_order, fits, keeps_groups, is_well_formed,
+  keeps_pointers_in_order, fits, keeps_groups, is_packed, is_well_formed,
 }
 import ./units { Offset, PageSize, Slot, pointer_size }
 
@@ -24,6 +24,7 @@ pub fn bake(graph: Graph, page_size: PageSize) -> Image {
     == (fits(graph, page_size) and every object in graph.objects { object.alignment <= page_size })
   claim if succeeds { holds(result, graph) and result.page_size == page_size }
   claim if succeeds { keeps_constants_apart(graph, result.offsets(), page_size) }
+  claim if succeeds { is_packed(graph, result.offsets(), page_size) }
   claim if succeeds and is_well_formed(graph) { has_valid_tables(result) }
 
   if graph.objects.first_where(object => object.alignment > page_size) is some(object) {
@@ -50,6 +51,7 @@ fn place_objects(graph: Graph, page_size: PageSize) -> Layout {
 
   claim if succeeds { keeps_constants_apart(graph, result.offsets, page_size) }
   claim if succeeds { keeps_pointers_in_order(graph, result.offsets) }
+  claim if succeeds { is_packed(graph, result.offsets, page_size) }
 
   placed = layout.place(graph.objects.map(shape_of), page_size)
 

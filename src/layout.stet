@@ -38,9 +38,11 @@ pub spec fn is_arrangement(shapes: [Shape], offsets: [Offset], page_size: PageSi
 
 // Within a group, objects keep their order, so those that are declared together share pages.
 pub fn place(shapes: [Shape], page_size: PageSize) -> Layout {
-  // The objects are only refused if there's no way to arrange them.
+  // The objects are only refused if there's no way to arrange them, and none could come sooner.
   claim every other: [Offset] {
-    if is_arrangement(shapes, other, page_size) { succeeds }
+    if is_arrangement(shapes, other, page_size) {
+      succeeds and every i in 0..shapes.size { result.offsets[i] <= other[i] }
+    }
   }
 
   claim if succeeds {
@@ -73,6 +75,7 @@ pub fn place(shapes: [Shape], page_size: PageSize) -> Layout {
     invariant every other: [Offset] {
       if is_arrangement(shapes, other, page_size) {
         leaves_room(shapes, other, rank, end, page_size)
+          and every i, shape in shapes { Int(shape.group) >= rank or offsets[i] <= other[i] }
       }
     }
 
@@ -124,7 +127,9 @@ fn place_group(
   claim every other: [Offset] {
     if is_arrangement(shapes, other, page_size)
         and leaves_room(shapes, other, Int(group), start, page_size) {
-      succeeds and leaves_room(shapes, other, Int(group) + 1, result, page_size)
+      succeeds
+        and leaves_room(shapes, other, Int(group) + 1, result, page_size)
+        and every i, shape in shapes { shape.group != group or offsets[i] <= other[i] }
     }
   }
 
@@ -144,6 +149,7 @@ fn place_group(
           and leaves_room(shapes, other, Int(group), start, page_size) {
         leaves_room(shapes, other, Int(group) + 1, end, page_size)
           and every i in index..shapes.size { shapes[i].group != group or end <= other[i] }
+          and every i in 0..index { shapes[i].group != group or offsets[i] <= other[i] }
       }
     }
 

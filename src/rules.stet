@@ -73,6 +73,15 @@ pub spec fn fits(graph: Graph, page_size: PageSize) -> Bool {
   }
 }
 
+// Whether the objects are in their groups, and no such layout has any of them at a lower offset.
+pub spec fn is_packed(graph: Graph, offsets: [Offset], page_size: PageSize) -> Bool {
+  keeps_groups(graph, offsets, page_size) and every other: [Offset] {
+    if is_placement(graph, other, 1 << 32) and keeps_groups(graph, other, page_size) {
+      every i in 0..graph.objects.size { offsets[i] <= other[i] }
+    }
+  }
+}
+
 // Whether a fix-up in the page that begins at `page_start` stands for this pointer of object i.
 pub spec fn stands_for(
   fixup: Fixup,
