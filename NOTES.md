@@ -10,6 +10,13 @@ SPEC.md leaves these open. Each has the answer that the program gives today.
 - **May a pointer point just past its object's end,** as an end iterator does? No, since that can be
   the next object's address too, and the graph would be ambiguous. For the same reason, an object
   can't be empty.
+- **Should an image have a checksum?** It has none, so that a load needn't look at every page. A
+  flipped bit can then change a name, a flag, a byte or a target with no message. A checksum of the
+  tables, and one for each page that's tested on its first use, would catch that in a new format.
+- **Is an empty graph a mistake?** No, it bakes into an image without pages. So if a program that
+  pipes a graph to `bake` fails before it prints anything, the old image is replaced by an empty one.
+- **Should there be a limit on memory?** There's none, apart from an image's 4 GiB. A two-line graph
+  can take that much, and an endless input such as /dev/zero is read until memory runs out.
 
 ## Rules that always hold
 1. I get back the graph that I baked, at every permitted base address.

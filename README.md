@@ -30,7 +30,8 @@ it to. Steps can be repeated, and run in the order given.
 
 A dump is the same at every base, and bakes into the same image again at the same page size.
 
-The exit code is 2 for a command line that can't be parsed, and 1 for any other refusal.
+The exit code is 2 for a command line that can't be parsed, and 1 for any other refusal. It's 101 if
+what's printed can't be written, and 102 if memory runs out.
 
 ## Writing a graph
 An object begins with `readonly NAME` or `writable NAME`, which `align N` may follow. Its fields
@@ -59,9 +60,9 @@ Its objects are in three groups, and each group begins on a new page:
 to 4 GiB. The file's structure is checked, but there's no checksum, so a flipped bit can give a
 different graph.
 
-A million objects with 1.5 million pointers bake in about 1.3 s. Opening that image takes 0.15 s,
-and fixing all of its pages another 0.02 s. Everything is held in memory: an image of 4 GiB needs
-8 GiB or more.
+A million objects with 1.5 million pointers bake in about 1.3 s. Opening that image takes 0.2 s,
+fixing all of its pages another 0.02 s, and walking all of its objects 2 s, in one walk or many.
+Everything is held in memory: an image of 4 GiB needs 8 GiB to dump, or 12 GiB if it's all private.
 
 ## What's proved
 These hold for every graph that the parser returns, at every page size. The main statements are in
@@ -74,6 +75,8 @@ These hold for every graph that the parser returns, at every page size. The main
   same image. Its directory has each object's name, size, alignment and writable flag.
 - A read-only object without pointers shares no page with an object that's writable or has pointers.
   Objects are aligned, and don't overlap.
+- The objects are in the three groups, and each is at the lowest offset that its group, its order
+  and its alignment allow.
 
 **Loading such an image,** at any permitted base and after any steps
 - Reading the objects back, as `--dump` does, succeeds and gives exactly the graph that was baked.
@@ -103,13 +106,16 @@ The proofs take Stet's libraries as given, and stop where the next list begins.
 - That the parser accepts all valid text, and gives the graph that the text means. It's only proved
   that its graphs are well formed.
 - The text of a dump, a trace, the reports and the messages, and the counts that `bake` prints.
+- That an image has no spare pages at its end, that steps run in the order given, and how long they
+  take.
 - The command line, and that `load` passes its file, base and steps to the proved functions and
   prints their results.
 - That the disk gets and returns the file's bytes, and that a failed `bake` leaves the old image.
 - That the file's layout and a link's bits are as their comments say. It's proved that the code that
   writes them and the code that reads them agree.
-- That damage is refused where it can be seen, and with which message. The tests draw damaged and
-  forged images, and damaged graphs.
+- Which damage is refused, and with which message, and that the dump of a damaged image leaves out
+  none of its chains' pointers. The tests draw damaged and forged images, and damaged graphs.
 
 test/large.sh runs a million objects through the built program, and test/largest.sh an image of
-4 GiB. That one is skipped unless 10 GiB of memory and 5 GiB of disk are free.
+4 GiB. That one is skipped unless 10 GiB of memory and 5 GiB of disk are free. test/streams.sh sends
+images to real pipes.
