@@ -14,7 +14,7 @@ SPEC.md leaves these open. Each has the answer that the program gives today.
   flipped bit can then change a name, a flag, a byte or a target with no message. A checksum of the
   tables, and one for each page that's tested on its first use, would catch that in a new format.
 - **Is an empty graph a mistake?** No, it bakes into an image without pages. So if a program that
-  pipes a graph to `bake` fails before it prints anything, the old image is replaced by an empty one.
+  pipes a graph to `bake` fails before it prints anything, an empty image replaces the old one.
 - **Should there be a limit on memory?** There's none, apart from an image's 4 GiB. A two-line graph
   can take that much, and an endless input such as /dev/zero is read until memory runs out.
 

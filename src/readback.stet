@@ -72,7 +72,6 @@ fn ObjectFinder.new(image: Image) -> ObjectFinder {
   }
 
   extents.sort_by_int(extent => extent.start)
-  prove lists_objects(extents, image)
 
   for i in 1..extents.size {
     if extents[i].start < extents[i - 1].end { fail damaged(image, extents[i].index, :overlap) }

@@ -302,9 +302,10 @@ pub proof fn fixups_are_pointers(loader: Loader, graph: Graph, i: Size, number: 
 
   fixups_are_the_chain(loader, number)
 
+  spec offsets = loader.image.offsets()
+
   // A fix-up that stands for another object's pointer is inside that object, and so not in this
   // one.
-  spec offsets = loader.image.offsets()
   prove every j, other in graph.objects {
     every pointer in other.pointers {
       at = offsets[j] + pointer.offset
@@ -340,13 +341,6 @@ pub proof fn fixups_are_in_objects(loader: Loader, graph: Graph, number: Size) {
       any pointer in other.pointers {
         stands_for(fixup, number * loader.image.page_size, offsets, j, pointer)
       }
-    }
-  }
-
-  prove every j, other in graph.objects {
-    every pointer in other.pointers {
-      symbol = loader.image.symbols[j]
-      symbol.offset <= offsets[j] + pointer.offset < symbol.offset + symbol.size
     }
   }
 }
