@@ -3,20 +3,8 @@
 ## Open questions
 SPEC.md leaves these open. Each has the answer that the program gives today.
 
-- **Which processor?** One with 64-bit little-endian pointers. Pages have 4,096 bytes unless the
-  image is baked for another size.
-- **Which base addresses are permitted?** Every multiple of the page size, apart from 0, at which
-  the whole image fits below 2^64. At 0, a pointer to the first object would look like null.
-- **May a pointer point just past its object's end,** as an end iterator does? No, since that can be
-  the next object's address too, and the graph would be ambiguous. For the same reason, an object
-  can't be empty.
-- **Should an image have a checksum?** It has none, so that a load needn't look at every page. A
-  flipped bit can then change a name, a flag, a byte or a target with no message. A checksum of the
-  tables, and one for each page that's tested on its first use, would catch that in a new format.
 - **Is an empty graph a mistake?** No, it bakes into an image without pages. So if a program that
   pipes a graph to `bake` fails before it prints anything, an empty image replaces the old one.
-- **Should there be a limit on memory?** There's none, apart from an image's 4 GiB. A two-line graph
-  can take that much, and an endless input such as /dev/zero is read until memory runs out.
 
 ## Rules that always hold
 1. I get back the graph that I baked, at every permitted base address.
@@ -28,8 +16,19 @@ SPEC.md leaves these open. Each has the answer that the program gives today.
    counts exactly those pages.
 6. A mistake in a graph or a malformed image gets a message, and never a crash.
 7. A graph that fits is baked, and a valid step on an undamaged image is accepted.
+8. A trace lists the pages that my steps used, and no others, in the order in which they first used
+   them, with or without `--dump`. Steps run in the order given, whatever their kinds.
 
 ## Other rules
+- Pointers are 64-bit and little-endian. Pages have 4,096 bytes unless the image is baked for
+  another size.
+- A permitted base is any multiple of the page size, apart from 0, at which the whole image fits
+  below 2^64. At 0, a pointer to the first object would look like null.
+- A pointer just past its object's end is refused, since that can be the next object's address too.
+  For the same reason, an object can't be empty.
+- An image has no checksum, since guarding its bytes is the job of the firmware that carries it.
+- There's no limit on memory, apart from an image's 4 GiB. An endless input such as /dev/zero is
+  read until memory runs out.
 - A graph's lines end in LF or CR LF. A carriage return inside a line is refused, unless it's in
   quoted text. A byte-order mark at the start of the file is skipped.
 - A name is made of ASCII letters, digits, `_` and `.`, and no two objects have the same one.
