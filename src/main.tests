@@ -162,11 +162,24 @@ test "a dump is the same at any base, and bakes into the same image" with scenar
   })
 }
 
-test "an empty graph makes an image without pages" with scenarios {
-  with_tool(() => {
+test "an empty graph is refused, and the old image keeps its bytes" with scenarios {
+  with_image(() => {
+    baked = read_file_bytes("tv.img")
     write_file("empty.graph", "")
-    expect run_command("bake empty.graph -o empty.img")
-      == prints("0 objects in 0 pages of 4096 bytes, 0 with pointers")
-    expect run_command("load empty.img --base 4096 --all --dump") == CommandResult {}
+    expect run_command("bake empty.graph -o tv.img") == refuses("the graph has no objects")
+    expect read_file_bytes("tv.img") == baked
+  })
+}
+
+test "an image without pages, which older versions baked, still loads" with scenarios {
+  with_tool(() => {
+    write_file("old.img", concat([[0, 0x10, 0, 0, 0, 0, 0, 0], "OBJIMG01"]))
+    expect run_command("load old.img --base 4096 --all --dump") == CommandResult {}
+    expect run_command("load old.img --base 0x1000 --all") == prints("""
+      base            0x1000
+      private pages   0 of 0 (0 fixed up, 0 only written)
+      shared pages    0 (0 read, 0 unused)
+      pointers fixed  0
+      """)
   })
 }
