@@ -55,17 +55,24 @@ OutputIsInput is Shown {
   fn text(self) -> Text { "the image would replace its own graph" }
 }
 
+claim never uses files except [files.read, bake]
+
 fn bake(graph_path: Path, image_path: Path, page_size: PageSize) {
-  // What's saved is the file of an image that holds the graph that was read.
+  // What's saved is the file of an image that holds the graph that was read, which has an object.
   claim before io.save(_, contents, _) {
     any graph_parser.parse(_) returned graph {
-      any baked: Image {
+      graph.objects.size > 0 and any baked: Image {
         rules.is_baked_from(baked, graph)
           and baked.page_size == page_size
           and contents == image_file.file_of(baked)
       }
     }
   }
+
+  // A bake that's refused has saved no image, and has printed nothing.
+  claim if fails { io.save never returned _ and Console.print never called }
+  claim if succeeds { io.save returned _ }
+  claim never uses files except [files.read, io.save]
 
   if io.is_same_file(graph_path, image_path) { fail OutputIsInput {} }
   baked = baker.bake(graph_parser.parse(io.read(graph_path)), page_size)

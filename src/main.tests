@@ -171,6 +171,58 @@ test "an empty graph is refused, and the old image keeps its bytes" with scenari
   })
 }
 
+table Filler    | text: Str {
+  nothing       | ""
+  blanks        | " \t "
+  comment       | "# generated"
+  hidden_object | "  # readonly menu"
+}
+
+test "text without an object is refused from any source, and no output is touched" (
+  has_mark: Bool,
+  lines: List<(Filler, Bool)>,
+  last: Filler,
+) with scenarios {
+  var text: Text = if has_mark { "\u{feff}" } else { "" }
+  for (line, has_cr) in lines { text.add("{line.text}{if has_cr { "\r\n" } else { "\n" }}") }
+  text.add(last.text)
+
+  with_tool(() => {
+    write_file("none.graph", text)
+    write_file("old.img", "the old image")
+    for source in ["none.graph", "/dev/stdin"] {
+      for out in ["old.img", "new.img", "/dev/stdout"] {
+        expect run_command("bake {source} -o {out}", input: text)
+          == refuses("the graph has no objects")
+      }
+    }
+
+    expect read_file("old.img") == "the old image"
+    expect read_file_bytes("new.img") is none
+
+    // One object of one byte is enough.
+    write_file("one.graph", "{text}\nreadonly a\n  u8 0\n")
+    expect run_command("bake one.graph -o one.img")
+      == prints("1 object in 1 page of 4096 bytes, 0 with pointers")
+  })
+}
+
+test "other mistakes are reported ahead of a lack of objects" with scenarios {
+  with_tool(() => {
+    write_file("field.graph", "# generated\n  u8 1\n")
+    write_file("cr.graph", "# generated\rreadonly a\r  u8 1\r")
+    write_file("binary.graph", ['#', 0xff])
+    write_file("empty.graph", "")
+    expect run_command("bake field.graph -o tv.img")
+      == refuses("line 2: a field has to follow a `readonly` or `writable` line")
+    expect run_command("bake cr.graph -o tv.img")
+      == refuses("line 1: a line has to end in LF or CR LF, and not in CR alone")
+    expect run_command("bake binary.graph -o tv.img") == refuses("line 1: the line isn't UTF-8")
+    expect run_command("bake empty.graph -o empty.graph")
+      == refuses("the image would replace its own graph")
+  })
+}
+
 test "an image without pages, which older versions baked, still loads" with scenarios {
   with_tool(() => {
     write_file("old.img", concat([[0, 0x10, 0, 0, 0, 0, 0, 0], "OBJIMG01"]))
