@@ -1,10 +1,9 @@
 # Notes
 
 ## Open questions
-SPEC.md leaves these open. Each has the answer that the program gives today.
-
-- **Is an empty graph a mistake?** No, it bakes into an image without pages. So if a program that
-  pipes a graph to `bake` fails before it prints anything, an empty image replaces the old one.
+- **Which message is right if a graph has no objects and `-o` can't be written either?** Today it's
+  "the graph has no objects", since a graph's mistakes are reported before the output is tried. The
+  output's own error could only be had by trying to write to it, against rule 9.
 
 ## Rules that always hold
 1. I get back the graph that I baked, at every permitted base address.
@@ -15,9 +14,11 @@ SPEC.md leaves these open. Each has the answer that the program gives today.
 5. A page becomes private only when it's used and has pointers, or when it's written. The report
    counts exactly those pages.
 6. A mistake in a graph or a malformed image gets a message, and never a crash.
-7. A graph that fits is baked, and a valid step on an undamaged image is accepted.
+7. A graph that has an object and fits is baked, and a valid step on an undamaged image is accepted.
 8. A trace lists the pages that my steps used, and no others, in the order in which they first used
    them, with or without `--dump`. Steps run in the order given, whatever their kinds.
+9. A graph without objects is always refused, and a `bake` that's refused never makes or changes an
+   image.
 
 ## Other rules
 - Pointers are 64-bit and little-endian. Pages have 4,096 bytes unless the image is baked for
@@ -46,3 +47,4 @@ SPEC.md leaves these open. Each has the answer that the program gives today.
   pointers inside the objects that it reads, and a dump checks every pointer of every page.
 - `bake` replaces a file all at once or not at all, and refuses to write over its own graph.
 - `bake -o /dev/stdout` prints the image alone, without the summary.
+- An image without pages, which older versions baked, still loads, though its empty dump doesn't bake.

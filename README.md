@@ -28,7 +28,8 @@ it to. Steps can be repeated, and run in the order given.
 | `--trace` | Lists each page that the steps used, and each pointer that they fixed |
 | `--dump` | Reads every object after the steps, and prints the graph instead of the counts |
 
-A dump is the same at every base, and bakes into the same image again at the same page size.
+A dump is the same at every base, and bakes into the same image again at the same page size,
+unless it's the empty dump of an old image without pages.
 
 The exit code is 2 for a command line that can't be parsed, and 1 for any other refusal. It's 101 if
 what's printed can't be written, and 102 if memory runs out.
@@ -36,6 +37,7 @@ what's printed can't be written, and 102 if memory runs out.
 ## Writing a graph
 An object begins with `readonly NAME` or `writable NAME`, which `align N` may follow. Its fields
 come after it, one on each line. `#` begins a comment. See [examples/tv.graph](examples/tv.graph).
+A graph without objects is refused, so a generator that prints nothing can't replace a good image.
 
 | Field | What it holds |
 |-|-|
@@ -69,10 +71,13 @@ These hold for every graph that the parser returns, at every page size. The main
 [src/rules.stet](src/rules.stet), and on `bake`, `load_and_run` and `read_graph`.
 
 **Baking and the file**
-- A graph is only refused by the baker if an object is aligned to more than a page, or there's no
-  way to fit its three groups, each in its order, into 4 GiB.
+- `bake` always refuses a graph without objects, and doesn't try to save it.
+- The baker, which gets every other graph, only refuses one if an object is aligned to more than a
+  page, or there's no way to fit its three groups, each in its order, into 4 GiB.
 - What `bake` saves is the file of an image of the parsed graph, and decoding that file gives the
   same image. Its directory has each object's name, size, alignment and writable flag.
+- A `bake` that fails has completed no save and printed no summary. Nothing but that save changes a
+  file.
 - A read-only object without pointers shares no page with an object that's writable or has pointers.
   Objects are aligned, and don't overlap.
 - The objects are in the three groups, and each is at the lowest offset that its group, its order

@@ -55,6 +55,12 @@ OutputIsInput is Shown {
   fn text(self) -> Text { "the image would replace its own graph" }
 }
 
+data NoObjects {}
+
+NoObjects is Shown {
+  fn text(self) -> Text { "the graph has no objects" }
+}
+
 claim never uses files except [files.read, bake]
 
 fn bake(graph_path: Path, image_path: Path, page_size: PageSize) {
@@ -75,7 +81,11 @@ fn bake(graph_path: Path, image_path: Path, page_size: PageSize) {
   claim never uses files except [files.read, io.save]
 
   if io.is_same_file(graph_path, image_path) { fail OutputIsInput {} }
-  baked = baker.bake(graph_parser.parse(io.read(graph_path)), page_size)
+  graph = graph_parser.parse(io.read(graph_path))
+
+  // This is what a generator leaves if it fails before it prints anything.
+  if graph.objects.is_empty() { fail NoObjects {} }
+  baked = baker.bake(graph, page_size)
   summary = report.image_summary(baked)
 
   // The summary would spoil an image that goes to standard output.

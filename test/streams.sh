@@ -32,14 +32,17 @@ for out in got /dev/stderr /dev/null; do
   [ "$out" = /dev/null ] || expect_image "with standard output elsewhere"
 done
 
-# A generator that fails before it prints anything leaves the image alone, however that's named.
+# A generator that fails before it prints an object leaves the image alone, however that's named.
 cp tv.img good.img
-for out in tv.img new.img /dev/stdout /dev/fd/3; do
-  code=0
-  false | "$PROGRAM" bake /dev/stdin -o "$out" > out 2> err 3<> tv.img || code=$?
-  test "$code" = 1 || { echo "an empty graph exited with $code for -o $out"; exit 1; }
-  echo "objimage: the graph has no objects" | cmp - err
-  test ! -s out
-  test ! -e new.img
-  cmp good.img tv.img
+for text in '' '\n' '# generated' '\357\273\277' \
+  '\357\273\277# generated\r\n\r\n  \n# readonly menu\n'; do
+  for out in tv.img new.img /dev/stdout /dev/fd/3; do
+    code=0
+    printf "$text" | "$PROGRAM" bake /dev/stdin -o "$out" > out 2> err 3<> tv.img || code=$?
+    test "$code" = 1 || { echo "a graph without objects exited with $code for -o $out"; exit 1; }
+    echo "objimage: the graph has no objects" | cmp - err
+    test ! -s out
+    test ! -e new.img
+    cmp good.img tv.img
+  done
 done
