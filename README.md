@@ -92,6 +92,7 @@ These hold for every graph that the parser returns, at every page size. The main
   else, and reading or writing a page again doesn't change its bytes.
 - A load is refused only for a base that isn't permitted, or a step that names a missing object or
   page, or writes a read-only object. Those are always refused.
+- The steps that the command line is parsed into run once each, in that order, until one is refused.
 - The pages that are used are exactly those that the steps ask for. For `--walk`, they're the pages
   of the objects that the pointers lead to.
 - A page is private exactly if it's used and has a pointer, or is written. Every page of a read-only
@@ -111,10 +112,10 @@ The proofs take Stet's libraries as given, and stop where the next list begins.
 - That the parser accepts all valid text, and gives the graph that the text means. It's only proved
   that its graphs are well formed.
 - The text of a dump, a trace, the reports and the messages, and the counts that `bake` prints.
-- That an image has no spare pages at its end, that steps run in the order given, and how long they
-  take.
-- The command line, and that `load` passes its file, base and steps to the proved functions and
-  prints their results.
+- That an image has no spare pages at its end, the order of the pages within one step, and how long
+  steps take.
+- The command line, including that its steps are parsed in order, and that `load` passes its file to
+  the proved functions and prints their results.
 - That the disk gets and returns the file's bytes, and that a failed `bake` leaves the old image.
 - That the file's layout and a link's bits are as their comments say. It's proved that the code that
   writes them and the code that reads them agree.

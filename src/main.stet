@@ -98,6 +98,11 @@ fn load(image_path: Path, options: LoadOptions) {
   // Nothing but a step can write to a page.
   claim never uses Loader.touch_to_write except [steps.load_and_run]
 
+  // The steps are handed over just as they were given.
+  claim before steps.load_and_run(_, base, given) {
+    base == options.base.value and given == options.steps
+  }
+
   image = image_file.decode(io.read(image_path))
   var loader = steps.load_and_run(image, options.base.value, options.steps)
   if options.trace { report.trace_lines(loader, line => Console.print(line)) }

@@ -94,6 +94,97 @@ test "a trace lists the pages in the order of their first use" with scenarios {
   })
 }
 
+// The title is on page 0, the font on 1 to 3, the menu on 4, the volume on 5, and the guide on the
+// last two.
+fn with_small_image(scene: fn()) {
+  with_tool(() => {
+    write_file(
+      "small.graph",
+      """
+        readonly menu
+          ptr title
+          ptr volume
+        readonly title
+          text "Menu"
+        readonly font align 64
+          zeros 192
+        writable volume
+          u8 20
+        writable guide align 64
+          zeros 128
+        """,
+    )
+    expect run_command("bake small.graph -o small.img --page-size 64")
+      == prints("5 objects in 8 pages of 64 bytes, 1 with pointers")
+    scene()
+  })
+}
+
+fn load_small(options: Str) -> CommandResult {
+  run_command("load small.img --base 0x1000 {options}")
+}
+
+test "steps of every kind run in the order given" with scenarios {
+  with_small_image(() => {
+    expect load_small("--page 3 --write guide --page 2 --read volume --walk menu --all --trace")
+      == prints("""
+        page 3 at 0x10c0 is shared
+        page 6 at 0x1180 is private
+        page 7 at 0x11c0 is private
+        page 2 at 0x1080 is shared
+        page 5 at 0x1140 is shared
+        page 4 at 0x1100 is private
+          0x1100 -> 0x1000
+          0x1108 -> 0x1140
+        page 0 at 0x1000 is shared
+        page 1 at 0x1040 is shared
+        base            0x1000
+        private pages   3 of 8 (1 fixed up, 2 only written)
+        shared pages    5 (5 read, 0 unused)
+        pointers fixed  2
+        """)
+  })
+}
+
+// Steps on the small image, each with the pages that it uses, in order.
+table SmallStep | option: Str      | pages: [Int] {
+  read_font     | "--read font"    | [1, 2, 3]
+  read_menu     | "--read menu"    | [4]
+  read_volume   | "--read volume"  | [5]
+  write_guide   | "--write guide"  | [6, 7]
+  write_volume  | "--write volume" | [5]
+  walk_guide    | "--walk guide"   | [6, 7]
+  walk_menu     | "--walk menu"    | [4, 0, 5]
+  walk_title    | "--walk title"   | [0]
+  page_2        | "--page 2"       | [2]
+  page_7        | "--page 7"       | [7]
+  all_pages     | "--all"          | [0, 1, 2, 3, 4, 5, 6, 7]
+}
+
+fn expected_trace(given: [SmallStep]) -> Text {
+  var used = List<Int>(), text = ""
+  for step in given {
+    for page in step.pages { used.push_unique(page) }
+  }
+
+  for page in used {
+    is_written = given.any(step => step.option.starts_with("--write") and step.pages.has(page))
+    state = if page == 4 or is_written { "private" } else { "shared" }
+    text.add("page {page} at 0x{(0x1000 + 64 * page).hex(1)} is {state}\n")
+    if page == 4 { text.add("  0x1100 -> 0x1000\n  0x1108 -> 0x1140\n") }
+  }
+
+  text
+}
+
+test "a trace follows any steps on the command line" (given: List<SmallStep>) with scenarios {
+  with_small_image(() => {
+    options = given.map(step => step.option).join(" ")
+    expect load_small("{options} --trace")
+      == CommandResult { stdout: expected_trace(given) + load_small(options).stdout }
+  })
+}
+
 test "load refuses a bad base, step or file" with scenarios {
   with_image(() => {
     expect run_command("load tv.img --base 0x1008")

@@ -142,9 +142,13 @@ pub fn load_and_run(image: Image, base: u64, steps: [Step]) -> Loader {
     constants_stay_shared(result, graph, steps)
   }
 
+  // Each step runs once, in the order given.
+  claim before run(_, _, step) { steps.get(run.calls.size) == step }
+  claim if succeeds { run.calls.size == steps.size }
+
   var loader = Loader(image, base), cache = Cache(image)
   for count, step in steps {
-    invariant cache.is_for(loader)
+    invariant cache.is_for(loader) and run.calls.size == count
 
     // The claims above hold for the steps so far.
     invariant every graph: Graph {
