@@ -28,8 +28,7 @@
 - A pointer just past its object's end is refused, since that can be the next object's address too.
   For the same reason, an object can't be empty.
 - An image has no checksum, since guarding its bytes is the job of the firmware that carries it.
-- There's no limit on memory, apart from an image's 4 GiB. An endless input such as /dev/zero is
-  read until memory runs out.
+- There's no limit on memory, apart from an image's 4 GiB.
 - A graph's lines end in LF or CR LF. A carriage return inside a line is refused, unless it's in
   quoted text. A byte-order mark at the start of the file is skipped.
 - A name is made of ASCII letters, digits, `_` and `.`, and no two objects have the same one.
@@ -47,4 +46,4 @@
   pointers inside the objects that it reads, and a dump checks every pointer of every page.
 - `bake` replaces a file all at once or not at all, and refuses to write over its own graph.
 - `bake -o /dev/stdout` prints the image alone, without the summary.
-- An image without pages, which older versions baked, still loads, though its empty dump doesn't bake.
+- An old image without pages still loads, though its empty dump doesn't bake.

@@ -25,7 +25,7 @@ it to. Steps can be repeated, and run in the order given.
 | `--read NAME`, `--write NAME` | A step that reads or writes all of an object |
 | `--walk NAME` | A step that reads an object, and all that its pointers lead to |
 | `--page N`, `--all` | A step that reads one page, counting from 0, or every page |
-| `--trace` | Lists each page that the steps used, and each pointer that they fixed |
+| `--trace` | Lists the pages that the steps used, in order of first use, and each pointer that they fixed |
 | `--dump` | Reads every object after the steps, and prints the graph instead of the counts |
 
 A dump is the same at every base, and bakes into the same image again at the same page size,
@@ -99,6 +99,8 @@ These hold for every graph that the parser returns, at every page size. The main
   object without pointers stays shared.
 - The report's numbers count exactly those pages, and the fix-ups made in them. The list that
   `--trace` prints from has each used page once, and a page joins its end when it's first used.
+- A `load` with `--trace` that succeeds prints from that list once, as the steps left it. With
+  `--dump`, it does so before the graph.
 
 **For any input, however damaged**
 - Nothing makes the program panic. Running out of memory isn't covered, and a short graph such as

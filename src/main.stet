@@ -103,6 +103,17 @@ fn load(image_path: Path, options: LoadOptions) {
     base == options.base.value and given == options.steps
   }
 
+  // A trace is printed whenever it's asked for. It shows the loader as the steps left it, and comes
+  // before the graph.
+  claim if succeeds {
+    report.trace_lines.calls.size == if options.trace { 1 } else { 0 }
+  }
+
+  claim before report.trace_lines(traced, _) {
+    any steps.load_and_run(_, _, _) returned loaded { identical(traced, loaded) }
+      and graph_printer.each_line never called
+  }
+
   image = image_file.decode(io.read(image_path))
   var loader = steps.load_and_run(image, options.base.value, options.steps)
   if options.trace { report.trace_lines(loader, line => Console.print(line)) }

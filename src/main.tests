@@ -146,6 +146,28 @@ test "steps of every kind run in the order given" with scenarios {
   })
 }
 
+test "with a dump, a trace lists just the steps' pages, before the graph" with scenarios {
+  with_small_image(() => {
+    expect load_small("--page 2 --read menu --trace --dump") == prints("""
+      page 2 at 0x1080 is shared
+      page 4 at 0x1100 is private
+        0x1100 -> 0x1000
+        0x1108 -> 0x1140
+      readonly menu align 8
+        ptr title
+        ptr volume
+      readonly title align 1
+        text "Menu"
+      readonly font align 64
+        zeros 192
+      writable volume align 1
+        hex 14
+      writable guide align 64
+        zeros 128
+      """)
+  })
+}
+
 // Steps on the small image, each with the pages that it uses, in order.
 table SmallStep | option: Str      | pages: [Int] {
   read_font     | "--read font"    | [1, 2, 3]
@@ -177,11 +199,15 @@ fn expected_trace(given: [SmallStep]) -> Text {
   text
 }
 
-test "a trace follows any steps on the command line" (given: List<SmallStep>) with scenarios {
+test "a trace follows any steps on the command line, with or without a dump" (
+  given: List<SmallStep>,
+) with scenarios {
   with_small_image(() => {
-    options = given.map(step => step.option).join(" ")
-    expect load_small("{options} --trace")
-      == CommandResult { stdout: expected_trace(given) + load_small(options).stdout }
+    step_options = given.map(step => step.option).join(" ")
+    for options in [step_options, "{step_options} --dump"] {
+      expect load_small("{options} --trace")
+        == CommandResult { stdout: expected_trace(given) + load_small(options).stdout }
+    }
   })
 }
 
