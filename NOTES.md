@@ -4,6 +4,9 @@
 - **Which message is right if a graph has no objects and `-o` can't be written either?** Today it's
   "the graph has no objects", since a graph's mistakes are reported before the output is tried. The
   output's own error could only be had by trying to write to it, against rule 9.
+- **Does a disk that fails at the very end of a save count as a refusal?** Today it doesn't. If the
+  last sync fails, the whole new image is already in place, and a failing disk can't be trusted to
+  put the old one back. `bake` reports the disk's error and exits with 1.
 
 ## Rules that always hold
 1. I get back the graph that I baked, at every permitted base address.

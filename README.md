@@ -60,11 +60,12 @@ Its objects are in three groups, and each group begins on a new page:
 [src/chain.stet](src/chain.stet) describes a stored pointer, and
 [src/image_file.stet](src/image_file.stet) the file. Targets have 32 bits, so the pages can take up
 to 4 GiB. The file's structure is checked, but there's no checksum, so a flipped bit can give a
-different graph.
+different graph. Guarding the bytes is the job of the firmware that carries them.
 
 A million objects with 1.5 million pointers bake in about 1.3 s. Opening that image takes 0.2 s,
 fixing all of its pages another 0.02 s, and walking all of its objects 2 s, in one walk or many.
-Everything is held in memory: an image of 4 GiB needs 8 GiB to dump, or 12 GiB if it's all private.
+Everything is held in memory, with no limit: an image of 4 GiB needs 8 GiB to dump, or 12 GiB if
+it's all private, and an endless input is read until memory runs out.
 
 ## What's proved
 These hold for every graph that the parser returns, at every page size. The main statements are in
@@ -118,7 +119,8 @@ The proofs take Stet's libraries as given, and stop where the next list begins.
   steps take.
 - The command line, including that its steps are parsed in order, and that `load` passes its file to
   the proved functions and prints their results.
-- That the disk gets and returns the file's bytes, and that a failed `bake` leaves the old image.
+- That the disk gets and returns the file's bytes, and that a save that fails or is interrupted
+  leaves the old image or all of the new one.
 - That the file's layout and a link's bits are as their comments say. It's proved that the code that
   writes them and the code that reads them agree.
 - Which damage is refused, and with which message, and that the dump of a damaged image leaves out
@@ -126,4 +128,4 @@ The proofs take Stet's libraries as given, and stop where the next list begins.
 
 test/large.sh runs a million objects through the built program, and test/largest.sh an image of
 4 GiB. That one is skipped unless 10 GiB of memory and 5 GiB of disk are free. test/streams.sh sends
-images to real pipes.
+images and empty graphs through real pipes.
