@@ -1,12 +1,12 @@
 # Notes
 
 ## Open questions
-- **Which message is right if a graph has no objects and `-o` can't be written either?** Today it's
-  "the graph has no objects", since a graph's mistakes are reported before the output is tried. The
-  output's own error could only be had by trying to write to it, against rule 9.
-- **Does a disk that fails at the very end of a save count as a refusal?** Today it doesn't. If the
-  last sync fails, the whole new image is already in place, and a failing disk can't be trusted to
-  put the old one back. `bake` reports the disk's error and exits with 1.
+- **Is a bad base a mistake in opening the image?** Today it is, so it's reported before any step
+  file is read. An object that's aligned to more than a page isn't found in parsing the graph, so
+  like a layout of over 4 GiB it's reported after the startup's mistakes.
+- **Is an image that would replace one of its inputs a mistake of the output's?** Today it counts as
+  that input's first mistake, as it always has for a graph. So for a startup file it comes after the
+  mistakes of the graph and of earlier files' lines, and before that file's own.
 
 ## Rules that always hold
 1. I get back the graph that I baked, at every permitted base address.
@@ -22,6 +22,10 @@
    them, with or without `--dump`. Steps run in the order given, whatever their kinds.
 9. A graph without objects is always refused, and a `bake` that's refused never makes or changes an
    image.
+10. The startup's pages and private pages, as `bake` prints them, are exactly those that `load`
+    counts for the same steps on that image, at any permitted base.
+11. Within a group, no object that my startup leaves unused lies before one that it uses.
+12. An image baked for any startup keeps all of these rules.
 
 ## Other rules
 - Pointers are 64-bit and little-endian. Pages have 4,096 bytes unless the image is baked for
@@ -37,8 +41,19 @@
 - A name is made of ASCII letters, digits, `_` and `.`, and no two objects have the same one.
 - An object can't be aligned to more than a page, since a base needn't be.
 - No padding is added to an object's end, so its size needn't be a multiple of its alignment.
-- Every object is baked, whether or not anything points to it. Within a group, objects keep the
-  order in which they're declared, so declare together those that are used together.
+- Every object is baked, whether or not anything points to it.
+- Within a group, the objects that the startup uses come first. Among writable objects without
+  pointers, those that it writes come before those that it only reads. Otherwise objects keep their
+  declared order, so reordering or repeating steps never changes the image.
+- `walk NAME DEPTH` reads the objects at most DEPTH pointers from NAME by their shortest route, in a
+  full walk's order, whatever earlier steps have read.
+- A step file without steps is refused, even beside others that have some.
+- Mistakes in parsing the graph or opening the image come first. Then every step file is read and
+  parsed, in order, before any step is tried. The first mistake found is reported.
+- An input's mistakes come before the output's, so a graph without objects is refused as such even
+  if `-o` can't be written.
+- A disk that fails in a save's last sync isn't a refusal. `bake` reports the disk's error and exits
+  with 1, and the whole new image is in place.
 - An object whose pointers are all `null` counts as having none.
 - A page in the middle of a large object with pointers stays shared if none of them is in that page.
 - Read-only and writable objects with pointers can share a page. `--write` goes by the object, and
@@ -47,6 +62,9 @@
 - A damaged chain is only reported when its page is first used. Overlapping objects, and pointers
   that don't match the objects, are only reported by `--walk` and `--dump`. A walk checks the
   pointers inside the objects that it reads, and a dump checks every pointer of every page.
-- `bake` replaces a file all at once or not at all, and refuses to write over its own graph.
-- `bake -o /dev/stdout` prints the image alone, without the summary.
+  `walk NAME 0` checks no more than `read NAME` does. Damage is the image's mistake, so its message
+  names no step file.
+- `bake` replaces a file all at once or not at all, and refuses to write over its own graph or
+  startup files.
+- `bake -o /dev/stdout` prints the image alone, without either line of the summary.
 - An old image without pages still loads, though its empty dump doesn't bake.
