@@ -2,6 +2,7 @@ import ./baker
 import ./graph_parser { parse }
 import ./graph_printer
 import ./loader { Loader }
+import ./reach { unlimited }
 import ./readback
 import ./report
 import ./samples { Edit, Pages, Sketch, damaged, graph_of }
@@ -103,7 +104,8 @@ fn check_file(file: List<u8>) {
   var loader = Loader(decoded, 0xffff_ffff_0000_0000), cache = steps.Cache(decoded)
   var all_steps = List<Step>()
   for symbol in decoded.symbols.first_items(4) {
-    all_steps.extend([:walk(symbol.name), :write(symbol.name), :read(symbol.name)])
+    all_steps.extend([:walk(symbol.name, 1), :walk(symbol.name, unlimited)])
+    all_steps.extend([:write(symbol.name), :read(symbol.name)])
   }
 
   for step in all_steps + [:all_pages] {

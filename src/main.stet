@@ -11,6 +11,7 @@ import ./graph_printer
 import ./image { Image }
 import ./image_file
 import ./loader { Loader }
+import ./reach { unlimited }
 import ./readback
 import ./report
 import ./rules
@@ -29,10 +30,17 @@ data BakeOptions {
 
 data LoadOptions {
   base: Address,  // where to load the image, such as 0x40000000
-  steps: List<Step>,
+  steps: List<StepOption>,
   trace: Bool,  // list each page that was used, and each pointer that was fixed
   dump: Bool,   // then read every object, and print the graph instead of the counts
 }
+
+type StepOption =
+  | read(Text)   // read an object
+  | write(Text)  // write to an object
+  | walk(Text)   // read an object, and all that its pointers lead to
+  | page(Size)   // read a page, counting from 0
+  | all_pages    // read every page
 
 data Address { value: u64 }
 
@@ -48,6 +56,14 @@ Address is FromText {
 Command is cli.Cli
 BakeOptions is cli.Cli { out as "-o --out IMAGE" }
 LoadOptions is cli.Cli { base as "--base ADDRESS" }
+
+StepOption is cli.Cli {
+  read as "--read NAME",
+  write as "--write NAME",
+  walk as "--walk NAME",
+  page as "--page N",
+  all_pages as "--all"
+}
 
 data OutputIsInput {}
 
@@ -94,13 +110,23 @@ fn bake(graph_path: Path, image_path: Path, page_size: PageSize) {
   if not is_printed { Console.print(summary) }
 }
 
+fn step_of(option: StepOption) -> Step {
+  match option {
+    :read(name) => :read(name)
+    :write(name) => :write(name)
+    :walk(name) => :walk(name, unlimited)
+    :page(number) => :page(number)
+    :all_pages => :all_pages
+  }
+}
+
 fn load(image_path: Path, options: LoadOptions) {
   // Nothing but a step can write to a page.
   claim never uses Loader.touch_to_write except [steps.load_and_run]
 
   // The steps are handed over just as they were given.
   claim before steps.load_and_run(_, base, given) {
-    base == options.base.value and given == options.steps
+    base == options.base.value and given == options.steps.map(step_of)
   }
 
   // A trace is printed whenever it's asked for. It shows the loader as the steps left it, and comes
@@ -115,7 +141,7 @@ fn load(image_path: Path, options: LoadOptions) {
   }
 
   image = image_file.decode(io.read(image_path))
-  var loader = steps.load_and_run(image, options.base.value, options.steps)
+  var loader = steps.load_and_run(image, options.base.value, options.steps.map(step_of))
   if options.trace { report.trace_lines(loader, line => Console.print(line)) }
   if options.dump {
     graph_printer.each_line(readback.read_graph(edit loader), line => Console.print(line))

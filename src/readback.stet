@@ -7,6 +7,7 @@ import ./chain
 import ./graph { Graph, Object, Pointer, pointers_fit }
 import ./image { Image }
 import ./loader { Loader, only_reads }
+import ./reach { Depth, Reach, after_pointer, is_within, queue_targets, room_to_grow, unreached }
 import ./rules { has_blank_pointers, holds, is_in_pointer }
 import ./units { ImageSize, Offset, pointer_size }
 
@@ -372,35 +373,42 @@ fn check_for_orphans(loader: Loader, finder: ObjectFinder, number: Size) {
   }
 }
 
-// Whether the page has part of the root, or of an object that its pointers lead to.
-pub spec fn is_on_walk(image: Image, graph: Graph, root: Int, number: Int) -> Bool {
+// Whether the page has part of an object that's at most `depth` pointers from the root.
+pub spec fn is_on_walk(image: Image, graph: Graph, root: Int, depth: Depth, number: Int) -> Bool {
   any index in 0..graph.objects.size {
-    graph.leads_to(root, index) and image.is_on_page(index, number)
+    is_within(graph, root, depth, index) and image.is_on_page(index, number)
   }
 }
 
 // What the walks of one load have found so far, so that the next needn't find it again.
-pub type Walks { finder: ObjectFinder, is_reached: List<Bool> }
+pub type Walks {
+  finder: ObjectFinder,
+  reaches: List<Reach>,
+  targets: List<List<Size>?>,  // What each object points to, once a walk has read it.
+}
 
-// Whether each object that was reached has been read, and so has all that it leads to.
+// Whether each object that was reached has been read, and so has all that's within its reach.
 pub spec fn Walks.is_for(self, loader: Loader) -> Bool {
   @finder.is_for(loader.image)
-    and @is_reached.size == loader.image.symbols.size
-    and every index in 0..@is_reached.size {
-      not @is_reached[index] or has_used_object(loader, index)
-    }
-    and every graph: Graph {
-      if holds(loader.image, graph) { graph.is_closed(@is_reached) }
+    and @reaches.size == loader.image.symbols.size
+    and @targets.size == @reaches.size
+    and every index in 0..@reaches.size {
+      @reaches[index] == unreached or has_used_object(loader, index)
     }
 }
 
 fn Walks.new(image: Image) -> Walks {
-  Walks { finder: ObjectFinder(image), is_reached: List.filled(image.symbols.size, false) }
+  Walks {
+    finder: ObjectFinder(image),
+    reaches: List.filled(image.symbols.size, Reach(unreached)),
+    targets: List.filled(image.symbols.size, none),
+  }
 }
 
-// Reads an object, and each one that its pointers lead to, nearest first. It skips those that
-// earlier walks have read. If it fails halfway, those walks are forgotten.
-pub fn walk(edit loader: Loader, edit walks: Walks?, root: Size) {
+// Reads an object, and each one that's at most `depth` pointers from it, nearest first. It stops
+// wherever an earlier walk had as much depth left, as all that it could come to from there has been
+// read. If it fails halfway, those walks are forgotten.
+pub fn walk(edit loader: Loader, edit walks: Walks?, root: Size, depth: Depth) {
   require root < loader.image.symbols.size
   proved require if walks is some(found) { found.is_for(loader) }
   claim if walks is some(found) { found.is_for(loader) }
@@ -410,79 +418,27 @@ pub fn walk(edit loader: Loader, edit walks: Walks?, root: Size) {
     if holds(loader.image, graph) {
       succeeds and every number in 0..loader.pages.size {
         loader.has_used(number)
-          == ((old loader).has_used(number) or is_on_walk(loader.image, graph, root, number))
+          == ((old loader).has_used(number) or is_on_walk(loader.image, graph, root, depth, number))
       }
     }
   }
 
   earlier = walks.take() else Walks(loader.image)
   finder = take earlier.finder
-  var is_reached = take earlier.is_reached, waiting = Deque<Size>()
-  spec was_reached = is_reached
-  spec var is_read = is_reached
-  if not is_reached[root] { waiting.push_back(root) }
-  is_reached[root] = true
+  var reaches = take earlier.reaches, targets = take earlier.targets, waiting = Deque<Size>()
+  queue_targets([root], depth, edit reaches, edit waiting)
   while waiting.pop_front() is some(index) {
-    decreases waiting.size + is_reached.count(is_marked => not is_marked)
-    invariant only_reads(old loader, loader) and is_reached.size == loader.image.symbols.size
-    invariant is_read.size == is_reached.size and is_reached[root]
-    invariant every other in waiting {
-      other < is_reached.size and is_reached[other] and not was_reached[other]
+    decreases waiting.size + room_to_grow(reaches)
+
+    if targets[index] is none {
+      loader.touch_object(index)
+      targets[index] = pointers_of(loader, finder, index).map(pointer => pointer.target)
     }
 
-    invariant every other in 0..is_reached.size { is_read[other] or not was_reached[other] }
-    invariant every other in 0..is_reached.size {
-      is_reached[other] == (is_read[other] or waiting.items().has(other))
+    if targets[index] is some(next) {
+      queue_targets(next, after_pointer(reaches[index]), edit reaches, edit waiting)
     }
-
-    invariant every number in 0..loader.pages.size {
-      loader.has_used(number)
-        == ((old loader).has_used(number) or any other in 0..is_read.size {
-          is_read[other] and loader.image.is_on_page(other, number)
-        })
-    }
-
-    invariant every graph: Graph {
-      if holds(loader.image, graph) {
-        every other, object in graph.objects {
-          (not is_reached[other] or was_reached[other] or graph.leads_to(root, other))
-            and (not is_read[other]
-              or every pointer in object.pointers { is_reached[pointer.target] })
-        }
-      }
-    }
-
-    pointers = read_object(edit loader, finder, index).pointers
-    queue_targets(pointers, edit is_reached, edit waiting)
-    spec is_read = is_read.with_item_at(index, true)
   }
 
-  prove every graph: Graph {
-    if holds(loader.image, graph) { graph.is_closed(is_reached) }
-  }
-
-  walks = Walks { finder, is_reached }
-}
-
-// Marks the pointers' targets, and queues those that weren't marked yet.
-fn queue_targets(pointers: [Pointer], edit is_reached: [Bool], edit waiting: Deque<Size>) {
-  proved require every pointer in pointers { pointer.target < is_reached.size }
-  claim every index in 0..is_reached.size {
-    is_reached[index]
-      == ((old is_reached)[index] or any pointer in pointers { pointer.target == index })
-  }
-
-  claim every index: Size {
-    waiting.items().has(index)
-      == ((old waiting).items().has(index)
-        or (index < is_reached.size and is_reached[index] and not (old is_reached)[index]))
-  }
-
-  claim waiting.size + is_reached.count(is_marked => not is_marked)
-    == old waiting.size + (old is_reached).count(is_marked => not is_marked)
-
-  for pointer in pointers {
-    if not is_reached[pointer.target] { waiting.push_back(pointer.target) }
-    is_reached[pointer.target] = true
-  }
+  walks = Walks { finder, reaches, targets }
 }

@@ -1,6 +1,7 @@
 import random
 import ./baker
 import ./image { Symbol }
+import ./reach { unlimited }
 import ./samples { Field, Pages, Sketch, graph_of }
 
 type Region = bottom | top | anywhere(u64)
@@ -50,11 +51,40 @@ test "a walk ends on a cycle, and uses only the pages that it reaches" {
     [:pointer(3, 0)],
   ])
   var loader = Loader(baked, 64), walks: Walks? = none
-  walk(edit loader, edit walks, 2)
+  walk(edit loader, edit walks, 2, unlimited)
   expect loader.used_pages == [2, 3, 0]
-  walk(edit loader, edit walks, 0)
-  walk(edit loader, edit walks, 1)
+  walk(edit loader, edit walks, 0, unlimited)
+  walk(edit loader, edit walks, 1, unlimited)
   expect loader.used_pages == [2, 3, 0, 1]
+}
+
+// Object 2 is one pointer from object 0, and also two by way of object 1.
+fn with_shortcut() -> Image {
+  one_per_page([
+    [:pointer(1, 0), :pointer(2, 0)],
+    [:pointer(2, 0)],
+    [:pointer(3, 0)],
+    [:pointer(4, 0)],
+    [:pointer(4, 0)],
+  ])
+}
+
+test "a depth is counted along the shortest route" {
+  baked = with_shortcut()
+  var loader = Loader(baked, 64), walks: Walks? = none
+  walk(edit loader, edit walks, 0, 2)
+  expect loader.used_pages == [0, 1, 2, 3]
+}
+
+test "a walk goes on past the objects where an earlier one stopped" {
+  baked = with_shortcut()
+  var loader = Loader(baked, 64), walks: Walks? = none
+  walk(edit loader, edit walks, 0, 1)
+  expect loader.used_pages == [0, 1, 2]
+  walk(edit loader, edit walks, 1, 2)
+  expect loader.used_pages == [0, 1, 2, 3]
+  walk(edit loader, edit walks, 0, each(3, unlimited - 1, unlimited))
+  expect loader.used_pages == [0, 1, 2, 3, 4]
 }
 
 // Reads an image that has a byte at offset 0 and a pointer to it at 64, with another directory.

@@ -53,6 +53,20 @@ fn object_of(name: Str, sketch: Sketch) -> Object {
   Object { name, is_writable: sketch.is_writable, alignment, bytes, pointers }
 }
 
+pub type ShortDepth = Int where 0 <= it <= 4
+
+// A plain model of a walk, which lists its objects in order, and remembers nothing of other walks.
+pub fn objects_near(source: Graph, root: Int, depth: Int) -> List<Int> {
+  var reached: List<Int> = [root]
+  for _ in 0..depth {
+    for index in copy reached {
+      for pointer in source.objects[index].pointers { reached.push_unique(pointer.target) }
+    }
+  }
+
+  reached
+}
+
 // Damage to a file. A place is counted back from its end, where an image has its tables.
 pub type Edit =
   | set(place: u16, byte: u8)

@@ -2,27 +2,14 @@
 
 must not panic
 
-import cli
 import ./graph { Graph }
 import ./image { Image }
 import ./loader { Loader, continues, is_permitted }
+import ./reach { Depth }
 import ./readback { Walks, is_on_walk }
 import ./rules { has_distinct_names, has_pointer_in, holds, is_constant, keeps_constants_apart }
 
-pub type Step =
-  | read(Text)   // read an object
-  | write(Text)  // write to an object
-  | walk(Text)   // read an object, and all that its pointers lead to
-  | page(Size)   // read a page, counting from 0
-  | all_pages    // read every page
-
-pub Step is cli.Cli {
-  read as "--read NAME",
-  write as "--write NAME",
-  walk as "--walk NAME",
-  page as "--page N",
-  all_pages as "--all"
-}
+pub type Step = read(Text) | write(Text) | walk(Text, Depth) | page(Size) | all_pages
 
 pub type BadStep = no_object(Text) | no_page(Size) | read_only(Text)
 
@@ -39,7 +26,7 @@ pub BadStep is Shown {
 // Whether the step names an object or a page that exists, and only writes to what's writable.
 pub spec fn Step.is_allowed(self, image: Image, graph: Graph) -> Bool {
   match self {
-    :read(name) | :walk(name) => any object in graph.objects { object.name == name }
+    :read(name) | :walk(name, _) => any object in graph.objects { object.name == name }
     :write(name) => any object in graph.objects { object.name == name and object.is_writable }
     :page(number) => number < image.page_count()
     :all_pages => true
@@ -51,8 +38,8 @@ pub spec fn Step.uses_page(self, image: Image, graph: Graph, number: Int) -> Boo
     :read(name) | :write(name) => any i, object in graph.objects {
       object.name == name and image.is_on_page(i, number)
     }
-    :walk(name) => any i, object in graph.objects {
-      object.name == name and is_on_walk(image, graph, i, number)
+    :walk(name, depth) => any i, object in graph.objects {
+      object.name == name and is_on_walk(image, graph, i, depth, number)
     }
     :page(chosen) => chosen == number
     :all_pages => true
@@ -206,9 +193,9 @@ pub fn run(edit loader: Loader, edit cache: Cache, step: Step) {
       if not loader.image.symbols[index].is_writable { fail BadStep.read_only(name) }
       write_object(edit loader, index)
     }
-    :walk(name) => {
+    :walk(name, depth) => {
       root = cache.find(name)
-      readback.walk(edit loader, edit cache.walks, root)
+      readback.walk(edit loader, edit cache.walks, root, depth)
     }
     :page(number) => {
       if number >= loader.pages.size { fail BadStep.no_page(number) }

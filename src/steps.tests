@@ -1,8 +1,9 @@
 import ./baker
+import ./reach { unlimited }
 import ./report
-import ./samples { Pages, Sketch, graph_of }
+import ./samples { Pages, ShortDepth, Sketch, graph_of, objects_near }
 
-type Use = read | write | walk | page | all_pages
+type Use = read | write | walk | walk_to(ShortDepth) | page | all_pages
 
 // The model goes by the graph and its objects' offsets, and never looks at a chain.
 test "the report and the trace have the pages that a plain model uses and makes private" (
@@ -28,7 +29,8 @@ test "the report and the trace have the pages that a plain model uses and makes 
     run(edit loader, edit cache, match use {
       :read => :read(name)
       :write => :write(name)
-      :walk => :walk(name)
+      :walk => :walk(name, unlimited)
+      :walk_to(depth) => :walk(name, depth)
       :page => :page(Int(choice) % total)
       :all_pages => :all_pages
     })
@@ -40,20 +42,18 @@ test "the report and the trace have the pages that a plain model uses and makes 
 
     if use is :page | :all_pages { continue }
 
-    var reached: List<Int> = [index], done = 0
-    while done < reached.size {
-      object = objects[reached[done]]
-      for at in 0..object.bytes.size {
-        page = (baked.symbols[reached[done]].offset + at) / pages.size
+    depth = match use {
+      :walk => objects.size
+      :walk_to(given) => given
+      else => 0
+    }
+
+    for reached in objects_near(source, index, depth) {
+      for at in 0..objects[reached].bytes.size {
+        page = (baked.symbols[reached].offset + at) / pages.size
         used.add(page)
         if use == :write { written.add(page) }
       }
-
-      if use == :walk {
-        for pointer in object.pointers { reached.push_unique(pointer.target) }
-      }
-
-      done += 1
     }
   }
 

@@ -1,0 +1,65 @@
+// How far walks get along a graph's pointers.
+
+must not panic
+
+import ./graph { Graph }
+import ./units { max_image_size }
+
+// An image has no more objects than bytes, so no shortest route has this many pointers.
+pub const unlimited = max_image_size
+pub const unreached = -1
+
+// How many pointers a walk may follow from its root.
+pub type Depth = Int where 0 <= it <= unlimited
+
+// The greatest depth that any walk had left when it came to an object.
+pub type Reach = Int where unreached <= it <= unlimited
+
+// What's left of a depth after one more pointer.
+pub fn after_pointer(depth: Depth) -> Reach {
+  if depth == unlimited { unlimited } else { depth - 1 }
+}
+
+// Whether there's a route of at most `depth` pointers from one object to another.
+pub spec fn is_within(graph: Graph, root: Int, depth: Int, index: Int) -> Bool {
+  decreases max(depth + 1, 0)
+
+  if depth < 0 or not 0 <= root < graph.objects.size or not 0 <= index < graph.objects.size {
+    return false
+  }
+
+  if depth >= unlimited { return graph.leads_to(root, index) }
+  root == index or any pointer in graph.objects[root].pointers {
+    is_within(graph, pointer.target, depth - 1, index)
+  }
+}
+
+// An object is only queued when its reach grows, so this limits how often that can happen.
+pub spec fn room_to_grow(reaches: [Reach]) -> Int { reaches.sum(reach => unlimited - reach) }
+
+// Gives each target at least this reach, and queues those that had less.
+pub fn queue_targets(
+  targets: [Size],
+  reach: Reach,
+  edit reaches: [Reach],
+  edit waiting: Deque<Size>,
+) {
+  proved require every target in targets { target < reaches.size }
+  claim every index, before in old reaches {
+    reaches[index] == if targets.has(index) { max(before, reach) } else { before }
+  }
+
+  claim every index: Size {
+    waiting.items().has(index)
+      == ((old waiting).items().has(index)
+        or (index < reaches.size and reaches[index] != (old reaches)[index]))
+  }
+
+  claim waiting.size + room_to_grow(reaches) <= old waiting.size + room_to_grow(old reaches)
+
+  for target in targets {
+    if reaches[target] >= reach { continue }
+    reaches[target] = reach
+    waiting.push_back(target)
+  }
+}
