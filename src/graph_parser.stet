@@ -54,8 +54,8 @@ type Draft {
 type Parser { drafts: Map<Str, Draft> = Map(), total_size: ImageSize = 0 }
   claim every name, draft in @drafts { is_name(name) and draft.bytes.size <= @total_size }
 
-const blanks = ascii_set(" \t")
-const byte_order_mark = "\u{feff}"
+pub const blanks = ascii_set(" \t")
+pub const byte_order_mark = "\u{feff}"
 
 pub fn parse(input: [u8]) -> Graph {
   claim terminates
@@ -115,7 +115,7 @@ fn Parser.add_line(edit self, line: Str, line_number: Size) {
 
 // An editor may show a carriage return as a line break, so what follows one mustn't be taken for
 // more of a comment. Only quoted text may have one.
-fn check_is_one_line(unquoted: [u8]) {
+pub fn check_is_one_line(unquoted: [u8]) {
   if unquoted.has('\r') { fail Problem.lone_carriage_return }
 }
 

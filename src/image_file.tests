@@ -6,7 +6,7 @@ import ./reach { unlimited }
 import ./readback
 import ./report
 import ./samples { Edit, Pages, Sketch, damaged, graph_of }
-import ./steps { Step }
+import ./steps { Action }
 
 fn sample_file() -> List<u8> {
   menu = Sketch { is_writable: true, alignment_bits: 4, fields: [:filler(1, 7), :pointer(1, 2)] }
@@ -102,7 +102,7 @@ fn check_file(file: List<u8>) {
   expect encode(decoded) == file
 
   var loader = Loader(decoded, 0xffff_ffff_0000_0000), cache = steps.Cache(decoded)
-  var all_steps = List<Step>()
+  var all_steps = List<Action>()
   for symbol in decoded.symbols.first_items(4) {
     all_steps.extend([:walk(symbol.name, 1), :walk(symbol.name, unlimited)])
     all_steps.extend([:write(symbol.name), :read(symbol.name)])

@@ -111,12 +111,14 @@ fn bake(graph_path: Path, image_path: Path, page_size: PageSize) {
 }
 
 fn step_of(option: StepOption) -> Step {
-  match option {
-    :read(name) => :read(name)
-    :write(name) => :write(name)
-    :walk(name) => :walk(name, unlimited)
-    :page(number) => :page(number)
-    :all_pages => :all_pages
+  Step {
+    action: match option {
+      :read(name) => :read(name)
+      :write(name) => :write(name)
+      :walk(name) => :walk(name, unlimited)
+      :page(number) => :page(number)
+      :all_pages => :all_pages
+    },
   }
 }
 

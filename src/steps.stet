@@ -9,7 +9,17 @@ import ./reach { Depth }
 import ./readback { Walks, is_on_walk }
 import ./rules { has_distinct_names, has_pointer_in, holds, is_constant, keeps_constants_apart }
 
-pub type Step = read(Text) | write(Text) | walk(Text, Depth) | page(Size) | all_pages
+pub type Action = read(Text) | write(Text) | walk(Text, Depth) | page(Size) | all_pages
+
+// A line of a step file.
+pub data Source { file: Text, line_number: Size }
+
+pub Source is Shown {
+  fn text(self) -> Text { "{quoted_line(@file)}: line {@line_number}" }
+}
+
+// A step on the command line has no source.
+pub data Step { action: Action, source: Source? = none }
 
 pub type BadStep = no_object(Text) | no_page(Size) | read_only(Text)
 
@@ -23,8 +33,16 @@ pub BadStep is Shown {
   }
 }
 
+pub data RefusedStep { source: Source?, reason: BadStep }
+
+pub RefusedStep is Shown {
+  fn text(self) -> Text {
+    if @source is some(line) { "{line}: {@reason}" } else { "{@reason}" }
+  }
+}
+
 // Whether the step names an object or a page that exists, and only writes to what's writable.
-pub spec fn Step.is_allowed(self, image: Image, graph: Graph) -> Bool {
+pub spec fn Action.is_allowed(self, image: Image, graph: Graph) -> Bool {
   match self {
     :read(name) | :walk(name, _) => any object in graph.objects { object.name == name }
     :write(name) => any object in graph.objects { object.name == name and object.is_writable }
@@ -33,7 +51,7 @@ pub spec fn Step.is_allowed(self, image: Image, graph: Graph) -> Bool {
   }
 }
 
-pub spec fn Step.uses_page(self, image: Image, graph: Graph, number: Int) -> Bool {
+pub spec fn Action.uses_page(self, image: Image, graph: Graph, number: Int) -> Bool {
   match self {
     :read(name) | :write(name) => any i, object in graph.objects {
       object.name == name and image.is_on_page(i, number)
@@ -46,7 +64,7 @@ pub spec fn Step.uses_page(self, image: Image, graph: Graph, number: Int) -> Boo
   }
 }
 
-pub spec fn Step.writes_page(self, image: Image, graph: Graph, number: Int) -> Bool {
+pub spec fn Action.writes_page(self, image: Image, graph: Graph, number: Int) -> Bool {
   self is :write(_) and @uses_page(image, graph, number)
 }
 
@@ -55,8 +73,8 @@ pub spec fn Step.writes_page(self, image: Image, graph: Graph, number: Int) -> B
 pub spec fn is_after(loader: Loader, graph: Graph, steps: [Step]) -> Bool {
   image = loader.image
   every number in 0..loader.pages.size {
-    is_used = any step in steps { step.uses_page(image, graph, number) }
-    is_written = any step in steps { step.writes_page(image, graph, number) }
+    is_used = any step in steps { step.action.uses_page(image, graph, number) }
+    is_written = any step in steps { step.action.writes_page(image, graph, number) }
     loader.has_used(number) == is_used
       and loader.is_private(number)
         == (is_written or (is_used and has_pointer_in(image, graph, number)))
@@ -107,7 +125,8 @@ pub fn load_and_run(image: Image, base: u64, steps: [Step]) -> Loader {
   claim every graph: Graph {
     if holds(image, graph) and has_distinct_names(graph) {
       succeeds
-        == (is_permitted(image, base) and every step in steps { step.is_allowed(image, graph) })
+        == (is_permitted(image, base)
+          and every step in steps { step.action.is_allowed(image, graph) })
     }
   }
 
@@ -130,7 +149,7 @@ pub fn load_and_run(image: Image, base: u64, steps: [Step]) -> Loader {
   }
 
   // Each step runs once, in the order given.
-  claim before run(_, _, step) { steps.get(run.calls.size) == step }
+  claim before run(_, _, action) { steps.get(run.calls.size)?.action == action }
   claim if succeeds { run.calls.size == steps.size }
 
   var loader = Loader(image, base), cache = Cache(image)
@@ -141,17 +160,19 @@ pub fn load_and_run(image: Image, base: u64, steps: [Step]) -> Loader {
     invariant every graph: Graph {
       if holds(image, graph) and has_distinct_names(graph) {
         is_after(loader, graph, steps[..count])
-          and every done in steps[..count] { done.is_allowed(image, graph) }
+          and every done in steps[..count] { done.action.is_allowed(image, graph) }
       }
     }
 
-    run(edit loader, edit cache, step)
+    run(edit loader, edit cache, step.action) catch BadStep(reason) {
+      fail RefusedStep { source: step.source, reason }
+    }
   }
 
   loader
 }
 
-pub fn run(edit loader: Loader, edit cache: Cache, step: Step) {
+pub fn run(edit loader: Loader, edit cache: Cache, action: Action) {
   spec image = (old loader).image
 
   proved require cache.is_for(loader)
@@ -159,18 +180,18 @@ pub fn run(edit loader: Loader, edit cache: Cache, step: Step) {
   claim continues(old loader, loader)
   claim every graph: Graph {
     if holds(image, graph) and has_distinct_names(graph) {
-      succeeds == step.is_allowed(image, graph)
+      succeeds == action.is_allowed(image, graph)
     }
   }
 
   claim every graph: Graph {
     if succeeds and holds(image, graph) and has_distinct_names(graph) {
       every number in 0..loader.pages.size {
-        is_used = step.uses_page(image, graph, number)
+        is_used = action.uses_page(image, graph, number)
         loader.has_used(number) == ((old loader).has_used(number) or is_used)
           and loader.is_private(number)
             == ((old loader).is_private(number)
-              or step.writes_page(image, graph, number)
+              or action.writes_page(image, graph, number)
               or (is_used and has_pointer_in(image, graph, number)))
       }
     }
@@ -186,7 +207,7 @@ pub fn run(edit loader: Loader, edit cache: Cache, step: Step) {
     rules.chains_are_where_pointers_are(image, graph)
   }
 
-  match step {
+  match action {
     :read(name) => loader.touch_object(cache.find(name))
     :write(name) => {
       index = cache.find(name)
@@ -238,7 +259,8 @@ proof fn constants_stay_shared(loader: Loader, graph: Graph, steps: [Step]) {
 
   require holds(image, graph) and has_distinct_names(graph)
   require keeps_constants_apart(graph, image.offsets(), image.page_size)
-  require is_after(loader, graph, steps) and every step in steps { step.is_allowed(image, graph) }
+  require is_after(loader, graph, steps)
+    and every step in steps { step.action.is_allowed(image, graph) }
 
   claim shares_constants(loader, graph)
 
