@@ -57,6 +57,12 @@ pub DamagedPage is Shown {
   fn text(self) -> Text { "page {@number} is damaged: {@damage.message}" }
 }
 
+pub fn check_base(image: Image, base: u64) {
+  if base == 0 { fail BadBase.zero }
+  if base % u64(image.page_size) != 0 { fail BadBase.unaligned }
+  if u64(image.bytes.size) > u64.max_value() - base + 1 { fail BadBase.too_high }
+}
+
 // Maps the image without looking at any of its pages.
 pub fn Loader.new(image: Image, base: u64) -> Loader {
   claim succeeds == is_permitted(image, base)
@@ -65,9 +71,7 @@ pub fn Loader.new(image: Image, base: u64) -> Loader {
     every page in result.pages { page is :unused }
   }
 
-  if base == 0 { fail BadBase.zero }
-  if base % u64(image.page_size) != 0 { fail BadBase.unaligned }
-  if u64(image.bytes.size) > u64.max_value() - base + 1 { fail BadBase.too_high }
+  check_base(image, base)
   Loader { image, base, pages: List.filled(image.page_count(), Page.unused) }
 }
 

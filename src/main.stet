@@ -10,12 +10,13 @@ import ./graph_parser
 import ./graph_printer
 import ./image { Image }
 import ./image_file
-import ./loader { Loader }
+import ./loader { Loader, check_base }
 import ./reach { unlimited }
 import ./readback
 import ./report
 import ./rules
-import ./steps { Step }
+import ./step_file
+import ./steps { Action, Step }
 import ./units { PageSize }
 
 // Bakes startup objects into an image that loads at any address, and simulates loading it.
@@ -36,11 +37,12 @@ data LoadOptions {
 }
 
 type StepOption =
-  | read(Text)   // read an object
-  | write(Text)  // write to an object
-  | walk(Text)   // read an object, and all that its pointers lead to
-  | page(Size)   // read a page, counting from 0
-  | all_pages    // read every page
+  | read(Text)      // read an object
+  | write(Text)     // write to an object
+  | walk(Text)      // read an object, and all that its pointers lead to
+  | page(Size)      // read a page, counting from 0
+  | all_pages       // read every page
+  | file(cli.File)  // run the steps in a file
 
 data Address { value: u64 }
 
@@ -62,7 +64,8 @@ StepOption is cli.Cli {
   write as "--write NAME",
   walk as "--walk NAME",
   page as "--page N",
-  all_pages as "--all"
+  all_pages as "--all",
+  file as "--steps FILE"
 }
 
 data OutputIsInput {}
@@ -110,16 +113,25 @@ fn bake(graph_path: Path, image_path: Path, page_size: PageSize) {
   if not is_printed { Console.print(summary) }
 }
 
-fn step_of(option: StepOption) -> Step {
-  Step {
-    action: match option {
-      :read(name) => :read(name)
-      :write(name) => :write(name)
-      :walk(name) => :walk(name, unlimited)
-      :page(number) => :page(number)
-      :all_pages => :all_pages
-    },
+fn read_steps(file: cli.File) -> List<Step> { step_file.parse(file.text(), io.read(file.path())) }
+
+fn steps_of(option: StepOption) -> List<Step> {
+  action: Action = match option {
+    :read(name) => :read(name)
+    :write(name) => :write(name)
+    :walk(name) => :walk(name, unlimited)
+    :page(number) => :page(number)
+    :all_pages => :all_pages
+    :file(file) => return read_steps(file)
   }
+
+  [Step { action }]
+}
+
+fn gather_steps(options: [StepOption]) -> List<Step> {
+  var gathered = List<Step>()
+  for option in options { gathered.append(steps_of(option)) }
+  gathered
 }
 
 fn load(image_path: Path, options: LoadOptions) {
@@ -128,7 +140,9 @@ fn load(image_path: Path, options: LoadOptions) {
 
   // The steps are handed over just as they were given.
   claim before steps.load_and_run(_, base, given) {
-    base == options.base.value and given == options.steps.map(step_of)
+    base == options.base.value and any gather_steps(listed) returned gathered {
+      listed == options.steps and given == gathered
+    }
   }
 
   // A trace is printed whenever it's asked for. It shows the loader as the steps left it, and comes
@@ -143,7 +157,8 @@ fn load(image_path: Path, options: LoadOptions) {
   }
 
   image = image_file.decode(io.read(image_path))
-  var loader = steps.load_and_run(image, options.base.value, options.steps.map(step_of))
+  check_base(image, options.base.value)
+  var loader = steps.load_and_run(image, options.base.value, gather_steps(options.steps))
   if options.trace { report.trace_lines(loader, line => Console.print(line)) }
   if options.dump {
     graph_printer.each_line(readback.read_graph(edit loader), line => Console.print(line))

@@ -349,3 +349,64 @@ test "an image without pages, which older versions baked, still loads" with scen
       """)
   })
 }
+
+test "a file's steps run at its place, just as options would" (runs: List<(Bool, List<SmallStep>)>)
+    with scenarios {
+  with_small_image(() => {
+    var given = List<SmallStep>(), options = ""
+    for number, (is_in_file, drawn) in runs {
+      given.extend(drawn)
+      if is_in_file
+          and drawn.size > 0
+          and drawn.all(step => step is not :page_2 | :page_7 | :all_pages) {
+        write_file("{number}.steps", drawn.map(step => step.option.trim_prefix("--")).join("\n"))
+        options.add(" --steps {number}.steps")
+      } else {
+        for step in drawn { options.add(" {step.option}") }
+      }
+    }
+
+    summary = load_small(given.map(step => step.option).join(" ")).stdout
+    expect load_small("{options} --trace")
+      == CommandResult { stdout: expected_trace(given) + summary }
+  })
+}
+
+test "load reports the image's mistakes, then the files' in order, then the steps'" with scenarios {
+  with_small_image(() => {
+    write_file("bad.steps", "read menu\nwrite font\nread logo\n")
+    write_file("logo.steps", "read menu\n\nwalk logo 2\n")
+    write_file("page.steps", "write font\npage 0\n")
+    write_file("none.steps", "# generated\n")
+    expect run_command("load small.graph --base 0x1000 --steps missing")
+      == refuses("the file isn't an image, or its end is missing")
+    expect run_command("load small.img --base 1 --steps missing")
+      == refuses("the base isn't a multiple of the page size")
+    expect load_small("--read logo --steps bad.steps --steps missing --steps none.steps")
+      == refuses(`"missing": no such file or folder`)
+    expect load_small("--steps bad.steps --steps none.steps --steps missing")
+      == refuses(`"none.steps": the file has no steps`)
+    expect load_small("--steps page.steps --steps none.steps")
+      == refuses("\"page.steps\": line 2: {step_file.Problem.bad_step.message}")
+    expect load_small("--all --steps bad.steps --steps logo.steps --trace")
+      == refuses(`"bad.steps": line 2: object font is read-only`)
+    expect load_small("--steps logo.steps --page 8")
+      == refuses(`"logo.steps": line 3: the image has no object named logo`)
+    expect load_small("--page 8 --steps logo.steps") == refuses("the image has no page 8")
+  })
+}
+
+test "damage is reported without a step's line, and a walk of depth 0 is a read" with scenarios {
+  with_small_image(() => {
+    // The menu's first pointer now leads to the padding after the title.
+    var file = read_file_bytes("small.img") else panic("it was baked")
+    file[0x100] = 0x20
+    write_file("small.img", file)
+    write_file("0.steps", "walk menu 0")
+    write_file("1.steps", "walk menu 1")
+    expect load_small("--steps 0.steps")
+      == CommandResult { stdout: load_small("--read menu").stdout }
+    expect load_small("--steps 1.steps")
+      == refuses("object menu is damaged: a pointer's target isn't in any object")
+  })
+}
