@@ -1,14 +1,14 @@
 // Bakes a graph into an image.
 
 import ./chain { Fixup, are_in_order, differ_only_at, is_chain }
-import ./graph { Graph, Object }
+import ./graph { Graph, Object, Usage }
 import ./image { Image, Symbol }
 import ./image_file { has_valid_tables }
-import ./layout { Group, Layout, Shape }
+import ./layout { Group, Layout, Shape, Tier }
 import ./rules {
   chains_hold_pointers, has_contents, holds, is_in_fixup, keeps_data, is_listed,
-  lists_every_pointer, lists_only_pointers, is_placement, keeps_constants_apart,
-  keeps_pointers_in_order, fits, keeps_groups, is_packed, is_well_formed,
+  lists_every_pointer, lists_only_pointers, is_placement, keeps_constants_apart, puts_used_first,
+  fits, keeps_groups, is_packed, is_well_formed,
 }
 import ./units { Offset, PageSize, Slot, pointer_size }
 
@@ -19,19 +19,21 @@ pub AlignedBeyondPage is Shown {
   fn text(self) -> Text { "object {@name} is aligned to more than a page" }
 }
 
-pub fn bake(graph: Graph, page_size: PageSize) -> Image {
+pub fn bake(graph: Graph, page_size: PageSize, usage: Usage = Usage {}) -> Image {
   claim succeeds
-    == (fits(graph, page_size) and every object in graph.objects { object.alignment <= page_size })
+    == (fits(graph, usage, page_size)
+      and every object in graph.objects { object.alignment <= page_size })
   claim if succeeds { holds(result, graph) and result.page_size == page_size }
   claim if succeeds { keeps_constants_apart(graph, result.offsets(), page_size) }
-  claim if succeeds { is_packed(graph, result.offsets(), page_size) }
+  claim if succeeds { is_packed(graph, usage, result.offsets(), page_size) }
+  claim if succeeds { puts_used_first(graph, usage, result.offsets()) }
   claim if succeeds and is_well_formed(graph) { has_valid_tables(result) }
 
   if graph.objects.first_where(object => object.alignment > page_size) is some(object) {
     fail AlignedBeyondPage { name: object.name }
   }
 
-  placed = place_objects(graph, page_size)
+  placed = place_objects(graph, usage, page_size)
   var bytes = copy_contents(graph, placed)
   fixups = fixups_by_page(graph, placed, page_size)
   chain_starts = thread_pages(edit bytes, fixups, page_size)
@@ -43,21 +45,21 @@ pub fn bake(graph: Graph, page_size: PageSize) -> Image {
   baked
 }
 
-fn place_objects(graph: Graph, page_size: PageSize) -> Layout {
-  claim succeeds == fits(graph, page_size)
+fn place_objects(graph: Graph, usage: Usage, page_size: PageSize) -> Layout {
+  claim succeeds == fits(graph, usage, page_size)
   claim if succeeds {
     is_placement(graph, result.offsets, result.size) and result.size % page_size == 0
   }
 
   claim if succeeds { keeps_constants_apart(graph, result.offsets, page_size) }
-  claim if succeeds { keeps_pointers_in_order(graph, result.offsets) }
-  claim if succeeds { is_packed(graph, result.offsets, page_size) }
+  claim if succeeds { is_packed(graph, usage, result.offsets, page_size) }
 
-  placed = layout.place(graph.objects.map(shape_of), page_size)
+  shapes = List.filled_by(graph.objects.size, i => shape_of(graph.objects[i], i, usage))
+  placed = layout.place(shapes, page_size)
 
   // These offsets are what shows that the graph fits.
   prove is_placement(graph, placed.offsets, 1 << 32)
-    and keeps_groups(graph, placed.offsets, page_size)
+    and keeps_groups(graph, usage, placed.offsets, page_size)
   placed
 }
 
@@ -67,9 +69,16 @@ table group_of(has_pointers: Bool, is_writable: Bool) -> Group {
   false | false => :constant
 }
 
-fn shape_of(object: Object) -> Shape {
+table tier_of(group: Group, is_used: Bool, is_written: Bool) -> Tier {
+  _         | false | _     => :last
+  :variable | true  | false => :second
+  _         | true  | _     => :first
+}
+
+fn shape_of(object: Object, index: Size, usage: Usage) -> Shape {
   group = group_of(not object.pointers.is_empty(), object.is_writable)
-  Shape { group, size: object.bytes.size, alignment: object.alignment }
+  tier = tier_of(group, usage.used.has(index), usage.written.has(index))
+  Shape { group, tier, size: object.bytes.size, alignment: object.alignment }
 }
 
 fn symbol_of(object: Object, offset: Offset) -> Symbol {
@@ -96,34 +105,48 @@ fn copy_contents(graph: Graph, placed: Layout) -> List<u8> {
   bytes
 }
 
-// Each page's fix-ups come out in order with no sort, because a page belongs to one group, and a
-// group keeps the graph's order.
+// The indexes of the objects that have pointers, from the lowest offset to the highest.
+fn relocated_in_order(graph: Graph, placed: Layout) -> List<Size> {
+  proved require is_placement(graph, placed.offsets, placed.size)
+  claim every i, object in graph.objects { object.pointers.is_empty() or result.has(i) }
+  claim every i in result { i < graph.objects.size }
+  claim every count, i in result {
+    every j in result[..count] {
+      placed.offsets[j] + graph.objects[j].bytes.size <= placed.offsets[i]
+    }
+  }
+
+  var order = List<Size>()
+  for i, object in graph.objects {
+    if not object.pointers.is_empty() { order.push(i) }
+  }
+
+  order.sort_by_int(i => placed.offsets[i])
+  order
+}
+
 fn fixups_by_page(graph: Graph, placed: Layout, page_size: PageSize) -> List<List<Fixup>> {
   proved require is_placement(graph, placed.offsets, placed.size) and placed.size % page_size == 0
-  proved require keeps_pointers_in_order(graph, placed.offsets)
   claim every fixups in result { are_in_order(fixups, page_size) }
   claim result.size == placed.size / page_size
-  claim lists_every_pointer(result, page_size, graph, placed.offsets, graph.objects.size)
+  claim lists_every_pointer(result, page_size, graph, placed.offsets)
   claim lists_only_pointers(result, page_size, graph, placed.offsets)
 
   var pages = List.filled(placed.size / page_size, List<Fixup>())
+  order = relocated_in_order(graph, placed)
   spec var done = 0
-  for i, object in graph.objects {
+  for count, i in order {
     invariant are_in_order_below(pages, page_size, done)
-    invariant lists_every_pointer(pages, page_size, graph, placed.offsets, i)
+    invariant lists_pointers_of(pages, page_size, graph, placed.offsets, order[..count])
     invariant lists_only_pointers(pages, page_size, graph, placed.offsets)
-    invariant every j in i..graph.objects.size {
-      graph.objects[j].pointers.is_empty() or done <= placed.offsets[j]
-    }
+    invariant every j in count..order.size { done <= placed.offsets[order[j]] }
 
+    object = graph.objects[i]
     for k, pointer in object.pointers {
       invariant are_in_order_below(pages, page_size, done)
-      invariant lists_every_pointer(pages, page_size, graph, placed.offsets, i)
+      invariant lists_pointers_of(pages, page_size, graph, placed.offsets, order[..count])
       invariant lists_only_pointers(pages, page_size, graph, placed.offsets)
-      invariant every j in i + 1..graph.objects.size {
-        graph.objects[j].pointers.is_empty() or done <= placed.offsets[j]
-      }
-
+      invariant every j in count + 1..order.size { done <= placed.offsets[order[j]] }
       invariant every j in 0..k {
         is_listed(pages, page_size, placed.offsets, i, object.pointers[j])
       }
@@ -138,6 +161,18 @@ fn fixups_by_page(graph: Graph, placed: Layout, page_size: PageSize) -> List<Lis
   }
 
   pages
+}
+
+spec fn lists_pointers_of(
+  pages: [List<Fixup>],
+  page_size: PageSize,
+  graph: Graph,
+  offsets: [Offset],
+  indexes: [Size],
+) -> Bool {
+  every i in indexes {
+    every pointer in graph.objects[i].pointers { is_listed(pages, page_size, offsets, i, pointer) }
+  }
 }
 
 spec fn are_in_order_below(pages: [List<Fixup>], page_size: PageSize, end: Int) -> Bool {

@@ -1,3 +1,5 @@
+import ./loader { Loader }
+import ./readback
 import ./samples { Pages, Sketch, graph_of }
 
 test "an object that spans pages has a chain in each page that has its pointers" {
@@ -41,4 +43,36 @@ test "an object can be aligned to a page, and no further" {
   icon = Object { name: "icon", is_writable: false, alignment: 128, bytes: [1], pointers: [] }
   expect bake(Graph { objects: [icon] }, 128).page_count() == 1
   expect bake(Graph { objects: [icon] }, 64) fails AlignedBeyondPage { name: "icon" }
+}
+
+type Use = written | only_read | unused
+
+test "objects are where a plain model puts them for any usage, and come back" (
+  drawn: List<(Sketch, Use)>,
+  pages: Pages,
+) {
+  source = graph_of(drawn.map(((sketch, _)) => sketch))
+  var usage = Usage {}, keys = List<(Int, Int, Int)>()
+  for i, (_, use) in drawn {
+    if use != :unused { usage.used.add(i) }
+    if use == :written { usage.written.add(i) }
+    object = source.objects[i]
+    group = if object.pointers.size > 0 { 1 } else if object.is_writable { 2 } else { 0 }
+    keys.push((group, if use == :only_read and group != 2 { 0 } else { Int(use) }, i))
+  }
+
+  baked = bake(source, pages.size, usage)
+  var end = 0, last_group = 0
+  for (group, _, i) in keys.sorted() {
+    offset =
+      end.round_up(if group == last_group { source.objects[i].alignment } else { pages.size })
+    expect baked.symbols[i].offset == offset
+    end = offset + source.objects[i].bytes.size
+    last_group = group
+  }
+
+  expect baked.bytes.size == end.round_up(pages.size)
+
+  var loader = Loader(baked, 1 << 20)
+  expect readback.read_graph(edit loader) == source
 }

@@ -21,6 +21,9 @@ pub data Graph { objects: List<Object> }
     }
   }
 
+// The indexes of the objects that a startup reads or writes, and of those that it writes.
+pub data Usage { used: Set<Size> = Set(), written: Set<Size> = Set() }
+
 // Whether the pointers are in order, inside an object of this size, and aligned wherever it's put.
 pub fn pointers_fit(pointers: [Pointer], size: Size, alignment: Alignment) -> Bool {
   every i, pointer in pointers {

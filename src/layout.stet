@@ -10,7 +10,10 @@ pub type Group =
   | relocated  // Objects with pointers, whether or not they're writable.
   | variable   // Writable objects without pointers, whose pages are shared until they're written.
 
-pub data Shape { group: Group, size: ObjectSize, alignment: Alignment }
+// The parts of a group, in order. Unlike groups, they can share a page.
+pub type Tier = first | second | last
+
+pub data Shape { group: Group, tier: Tier, size: ObjectSize, alignment: Alignment }
 
 pub data Layout { offsets: List<Offset>, size: ImageSize }
 
@@ -36,7 +39,7 @@ pub spec fn is_arrangement(shapes: [Shape], offsets: [Offset], page_size: PageSi
   }
 }
 
-// Within a group, objects keep their order, so those that are declared together share pages.
+// Within a tier, objects keep their order, so those that are declared together share pages.
 pub fn place(shapes: [Shape], page_size: PageSize) -> Layout {
   // The objects are only refused if there's no way to arrange them, and none could come sooner.
   claim every other: [Offset] {
@@ -85,6 +88,11 @@ pub fn place(shapes: [Shape], page_size: PageSize) -> Layout {
   Layout { offsets, size: end }
 }
 
+// Whether object i is in an earlier tier than this one, or is in this one and before `index`.
+pub spec fn is_before(shapes: [Shape], i: Int, tier: Int, index: Int) -> Bool {
+  Int(shapes[i].tier) < tier or (Int(shapes[i].tier) == tier and i < index)
+}
+
 // Whether object i ends before object j begins if it comes first in their group, and on an earlier
 // page if its group comes first.
 pub spec fn are_apart(
@@ -96,7 +104,7 @@ pub spec fn are_apart(
 ) -> Bool {
   if Int(shapes[i].group) < Int(shapes[j].group) {
     ends_on_earlier_page(offsets[i], shapes[i].size, offsets[j], page_size)
-  } else if shapes[i].group == shapes[j].group and i < j {
+  } else if shapes[i].group == shapes[j].group and is_before(shapes, i, Int(shapes[j].tier), j) {
     offsets[i] + shapes[i].size <= offsets[j]
   } else {
     true
@@ -134,33 +142,71 @@ fn place_group(
   }
 
   var end = start
-  for index, shape in shapes {
+  for tier in 0..Tier.all.size {
     invariant start <= end
-    invariant every i in 0..shapes.size {
-      if shapes[i].group == group and i < index {
-        is_placed(shapes, offsets, i, start, end)
-      } else {
-        offsets[i] == (old offsets)[i]
-      }
-    }
+      and is_placed_up_to(shapes, old offsets, offsets, group, tier, 0, start, end)
+    invariant is_lowest_up_to(shapes, offsets, group, tier, 0, start, end, page_size)
 
-    invariant every other: [Offset] {
-      if is_arrangement(shapes, other, page_size)
-          and leaves_room(shapes, other, Int(group), start, page_size) {
-        leaves_room(shapes, other, Int(group) + 1, end, page_size)
-          and every i in index..shapes.size { shapes[i].group != group or end <= other[i] }
-          and every i in 0..index { shapes[i].group != group or offsets[i] <= other[i] }
-      }
-    }
+    for index, shape in shapes {
+      invariant start <= end
+        and is_placed_up_to(shapes, old offsets, offsets, group, tier, index, start, end)
+      invariant is_lowest_up_to(shapes, offsets, group, tier, index, start, end, page_size)
 
-    if shape.group != group { continue }
-    offset = end.round_up(shape.alignment)
-    if offset + shape.size > max_image_size { fail TooLarge {} }
-    offsets[index] = offset
-    end = offset + shape.size
+      if shape.group != group or Int(shape.tier) != tier { continue }
+      offset = end.round_up(shape.alignment)
+      if offset + shape.size > max_image_size { fail TooLarge {} }
+      offsets[index] = offset
+      end = offset + shape.size
+    }
   }
 
   end.round_up(page_size)
+}
+
+// Whether the group's objects before this tier and index are placed, and no other has moved.
+spec fn is_placed_up_to(
+  shapes: [Shape],
+  earlier: [Offset],
+  offsets: [Offset],
+  group: Group,
+  tier: Int,
+  index: Int,
+  start: Int,
+  end: Int,
+) -> Bool {
+  every i in 0..shapes.size {
+    if shapes[i].group == group and is_before(shapes, i, tier, index) {
+      is_placed(shapes, offsets, i, start, end)
+    } else {
+      offsets[i] == earlier[i]
+    }
+  }
+}
+
+// Whether no other arrangement has one of those objects lower, or one of the rest before `end`.
+spec fn is_lowest_up_to(
+  shapes: [Shape],
+  offsets: [Offset],
+  group: Group,
+  tier: Int,
+  index: Int,
+  start: Int,
+  end: Int,
+  page_size: PageSize,
+) -> Bool {
+  every other: [Offset] {
+    if is_arrangement(shapes, other, page_size)
+        and leaves_room(shapes, other, Int(group), start, page_size) {
+      leaves_room(shapes, other, Int(group) + 1, end, page_size) and every i, shape in shapes {
+        shape.group != group
+          or (if is_before(shapes, i, tier, index) {
+            offsets[i] <= other[i]
+          } else {
+            end <= other[i]
+          })
+      }
+    }
+  }
 }
 
 // Whether the groups from this rank on only use pages that begin at `end` or later.
@@ -181,7 +227,9 @@ spec fn is_placed(shapes: [Shape], offsets: [Offset], i: Int, start: Int, end: I
   offsets[i] % shapes[i].alignment == 0
     and start <= offsets[i]
     and offsets[i] + shapes[i].size <= end
-    and every j in 0..i {
-      if shapes[j].group == shapes[i].group { offsets[j] + shapes[j].size <= offsets[i] }
+    and every j in 0..shapes.size {
+      if shapes[j].group == shapes[i].group and is_before(shapes, j, Int(shapes[i].tier), i) {
+        offsets[j] + shapes[j].size <= offsets[i]
+      }
     }
 }

@@ -1,5 +1,5 @@
 fn shape_of(group: Group, size: ObjectSize, alignment: Alignment = 1) -> Shape {
-  Shape { group, size, alignment }
+  Shape { group, tier: :last, size, alignment }
 }
 
 test "each group begins on a new page, and is packed in order" {
@@ -25,4 +25,24 @@ test "an image may have exactly the largest size" {
 
   // These would fit, but for the padding between the groups.
   expect place([shape_of(:constant, (1 << 32) - 1), shape_of(:variable, 1)], 64) fails TooLarge {}
+}
+
+test "a group's tiers follow each other without a new page" {
+  shapes = [
+    shape_of(:variable, 1),
+    Shape { ..shape_of(:variable, 2, 4), tier: :second },
+    Shape { ..shape_of(:variable, 3), tier: :first },
+    shape_of(:constant, 1),
+    Shape { ..shape_of(:variable, 2), tier: :first },
+  ]
+  expect place(shapes, 64) == Layout { offsets: [74, 72, 64, 0, 67], size: 128 }
+}
+
+test "whether the objects fit goes by their tiers' order" {
+  large = shape_of(:constant, (1 << 32) - 1, 64)
+  small = shape_of(:constant, 1)
+  expect place([large, small], 64) succeeds
+  expect place([large, Shape { ..small, tier: :first }], 64) fails TooLarge {}
+  expect place([small, large], 64) fails TooLarge {}
+  expect place([small, Shape { ..large, tier: :first }], 64) succeeds
 }

@@ -2,7 +2,7 @@
 
 import ./baker { bake }
 import ./chain { Fixup, word_at }
-import ./graph { Graph, Object, Pointer, is_name }
+import ./graph { Graph, Object, Pointer, Usage, is_name }
 import ./graph_parser { parse }
 import ./image { Image, Symbol }
 import ./image_file { decode, encode, has_valid_tables }
@@ -37,46 +37,66 @@ pub spec fn keeps_constants_apart(graph: Graph, offsets: [Offset], page_size: Pa
   }
 }
 
-// Whether the objects with pointers are in the graph's order.
-pub spec fn keeps_pointers_in_order(graph: Graph, offsets: [Offset]) -> Bool {
-  every i, object in graph.objects {
-    every j in 0..i {
-      if object.pointers.size > 0 and graph.objects[j].pointers.size > 0 {
-        offsets[j] + graph.objects[j].bytes.size <= offsets[i]
-      }
-    }
-  }
-}
-
 // Where an object's group comes in an image.
 pub spec fn rank_of(object: Object) -> Int {
   if is_constant(object) { 0 } else if object.pointers.size > 0 { 1 } else { 2 }
 }
 
+// Whether object i has to come before object j, if they're in the same group.
+pub spec fn comes_before(graph: Graph, usage: Usage, i: Size, j: Size) -> Bool {
+  if usage.used.has(i) != usage.used.has(j) {
+    usage.used.has(i)
+  } else if rank_of(graph.objects[i]) == 2
+      and usage.used.has(i)
+      and usage.written.has(i) != usage.written.has(j) {
+    usage.written.has(i)
+  } else {
+    i < j
+  }
+}
+
+// Whether no object that's left unused lies before a used one of its group.
+pub spec fn puts_used_first(graph: Graph, usage: Usage, offsets: [Offset]) -> Bool {
+  every i, object in graph.objects {
+    every j, other in graph.objects {
+      if rank_of(object) == rank_of(other) and usage.used.has(i) and not usage.used.has(j) {
+        offsets[i] + object.bytes.size <= offsets[j]
+      }
+    }
+  }
+}
+
 // Whether each group begins on a page after the last one's, and keeps its objects in order.
-pub spec fn keeps_groups(graph: Graph, offsets: [Offset], page_size: PageSize) -> Bool {
+pub spec fn keeps_groups(
+  graph: Graph,
+  usage: Usage,
+  offsets: [Offset],
+  page_size: PageSize,
+) -> Bool {
   every i, object in graph.objects {
     every j, other in graph.objects {
       if rank_of(object) < rank_of(other) {
         ends_on_earlier_page(offsets[i], object.bytes.size, offsets[j], page_size)
       } else {
-        rank_of(object) > rank_of(other) or i >= j or offsets[i] + object.bytes.size <= offsets[j]
+        rank_of(object) > rank_of(other)
+          or not comes_before(graph, usage, i, j)
+          or offsets[i] + object.bytes.size <= offsets[j]
       }
     }
   }
 }
 
 // Whether there's any way to lay the graph out in its groups, within 4 GiB.
-pub spec fn fits(graph: Graph, page_size: PageSize) -> Bool {
+pub spec fn fits(graph: Graph, usage: Usage, page_size: PageSize) -> Bool {
   any offsets: [Offset] {
-    is_placement(graph, offsets, 1 << 32) and keeps_groups(graph, offsets, page_size)
+    is_placement(graph, offsets, 1 << 32) and keeps_groups(graph, usage, offsets, page_size)
   }
 }
 
 // Whether the objects are in their groups, and no such layout has any of them at a lower offset.
-pub spec fn is_packed(graph: Graph, offsets: [Offset], page_size: PageSize) -> Bool {
-  keeps_groups(graph, offsets, page_size) and every other: [Offset] {
-    if is_placement(graph, other, 1 << 32) and keeps_groups(graph, other, page_size) {
+pub spec fn is_packed(graph: Graph, usage: Usage, offsets: [Offset], page_size: PageSize) -> Bool {
+  keeps_groups(graph, usage, offsets, page_size) and every other: [Offset] {
+    if is_placement(graph, other, 1 << 32) and keeps_groups(graph, usage, other, page_size) {
       every i in 0..graph.objects.size { offsets[i] <= other[i] }
     }
   }
@@ -106,15 +126,14 @@ pub spec fn is_listed(
   any fixup in pages[number] { stands_for(fixup, number * page_size, offsets, i, pointer) }
 }
 
-// Whether each pointer of the first `count` objects has a fix-up.
+// Whether each pointer has a fix-up.
 pub spec fn lists_every_pointer(
   pages: [List<Fixup>],
   page_size: PageSize,
   graph: Graph,
   offsets: [Offset],
-  count: Int,
 ) -> Bool {
-  every i in 0..count {
+  every i in 0..graph.objects.size {
     every pointer in graph.objects[i].pointers { is_listed(pages, page_size, offsets, i, pointer) }
   }
 }
@@ -148,7 +167,7 @@ pub spec fn has_contents(bytes: [u8], graph: Graph, offsets: [Offset], count: In
 pub spec fn chains_hold_pointers(image: Image, graph: Graph, pages: [List<Fixup>]) -> Bool {
   pages.size == image.page_count()
     and every number, fixups in pages { image.has_chain(number, fixups) }
-    and lists_every_pointer(pages, image.page_size, graph, image.offsets(), graph.objects.size)
+    and lists_every_pointer(pages, image.page_size, graph, image.offsets())
     and lists_only_pointers(pages, image.page_size, graph, image.offsets())
 }
 
@@ -235,8 +254,8 @@ pub spec fn is_baked_from(image: Image, graph: Graph) -> Bool {
 }
 
 // Whatever is baked from text comes back from its file unchanged, so those claims apply to it.
-pub proof fn image_survives_its_file(text: [u8], page_size: PageSize) {
-  claim if parse(text) returns graph and bake(graph, page_size) returns baked {
+pub proof fn image_survives_its_file(text: [u8], page_size: PageSize, usage: Usage) {
+  claim if parse(text) returns graph and bake(graph, page_size, usage) returns baked {
     decode(encode(baked)) == baked and is_baked_from(baked, graph)
   }
 }
