@@ -63,3 +63,30 @@ pub fn queue_targets(
     waiting.push_back(target)
   }
 }
+
+// Carries every object's reach along its pointers, as far as it goes. The greatest reach always
+// goes first, so no object is visited more than twice, however many walks overlap.
+pub fn spread(targets: [List<Size>], edit reaches: [Reach]) {
+  proved require targets.size == reaches.size
+  proved require every next in targets {
+    every target in next { target < targets.size }
+  }
+
+  claim terminates
+
+  var roots = List<Size>(), waiting = Deque<Size>()
+  for index, reach in reaches {
+    if reach != unreached { roots.push(index) }
+  }
+
+  roots.sort_by_int(root => reaches[root])
+  loop {
+    if roots.last() is some(root) and (waiting.is_empty() or reaches[waiting[0]] <= reaches[root]) {
+      waiting.push_front(root)
+      roots.pop()
+    }
+
+    index = waiting.pop_front() else break
+    queue_targets(targets[index], after_pointer(reaches[index]), edit reaches, edit waiting)
+  }
+}

@@ -1,5 +1,6 @@
 // Builds graphs for the other tests from values that can be generated freely.
 
+import random
 import ./graph { Graph, Object, Pointer }
 import ./units { PageSize }
 
@@ -33,6 +34,18 @@ pub fn graph_of(sketches: [Sketch]) -> Graph {
   })
 
   Graph { objects }
+}
+
+// A graph whose objects have so few pointers that its routes are long, and a depth matters.
+pub fn sparse_graph_of(seed: u32) -> Graph {
+  var rng = random.new(seed), sketches = List<Sketch>()
+  for _ in 0..1 + rng.below(40) {
+    var fields: List<Field> = [:filler(u8(rng.below(150)), 1)]
+    for _ in 0..rng.below(4) { fields.push(:pointer(u8(rng.below(256)), 0)) }
+    sketches.push(Sketch { is_writable: rng.chance(0.5), alignment_bits: rng.below(7), fields })
+  }
+
+  graph_of(sketches)
 }
 
 fn object_of(name: Str, sketch: Sketch) -> Object {

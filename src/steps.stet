@@ -11,6 +11,15 @@ import ./rules { has_distinct_names, has_pointer_in, holds, is_constant, keeps_c
 
 pub type Action = read(Text) | write(Text) | walk(Text, Depth) | page(Size) | all_pages
 
+// The object that's named, if any, and how many pointers are followed from it.
+pub fn Action.root(self) -> (Str, Depth)? {
+  match self {
+    :read(name) | :write(name) => (name, 0)
+    :walk(name, depth) => (name, depth)
+    :page(_) | :all_pages => none
+  }
+}
+
 // A line of a step file.
 pub data Source { file: Text, line_number: Size }
 

@@ -1,0 +1,41 @@
+import ./reach { unlimited }
+import ./samples { ShortDepth, Sketch, objects_near, sparse_graph_of }
+
+type Use = read | write | walk | walk_to(ShortDepth)
+
+test "a startup uses what a plain model finds, one step at a time" (
+  seed: u32,
+  uses: List<(Use, u8)>,
+) {
+  source = sparse_graph_of(seed)
+  var startup = List<Step>(), expected = Usage {}
+  for (use, choice) in uses {
+    root = Int(choice) % source.objects.size
+    name = source.objects[root].name
+    if use == :write and not source.objects[root].is_writable {
+      expect usage_of(
+        source,
+        startup + [Step { action: :write(name) }, Step { action: :read("x") }],
+      ) fails RefusedStep { reason: :read_only(_), .. }
+      continue
+    }
+
+    (step, depth) = match use {
+      :read => (Step { action: :read(name) }, 0)
+      :write => (Step { action: :write(name) }, 0)
+      :walk => (Step { action: :walk(name, unlimited) }, source.objects.size)
+      :walk_to(given) => (Step { action: :walk(name, given) }, given)
+    }
+
+    startup.push(step)
+    for index in objects_near(source, root, depth) { expected.used.add(index) }
+    if use == :write { expected.written.add(root) }
+    expect usage_of(source, startup) == expected
+  }
+
+  expect usage_of(source, startup.reversed() + startup) == expected
+  expect usage_of(source, startup + [Step { action: :walk("x", 1) }]) fails RefusedStep {
+    reason: :no_object("x"),
+    ..,
+  }
+}
