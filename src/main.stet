@@ -15,6 +15,7 @@ import ./reach { unlimited }
 import ./readback
 import ./report
 import ./rules
+import ./startup { usage_of }
 import ./step_file
 import ./steps { Action, Step }
 import ./units { PageSize }
@@ -27,6 +28,7 @@ type Command =
 data BakeOptions {
   out: cli.File,               // where to save the image
   page_size: PageSize = 4096,  // bytes in a page
+  startup: List<cli.File>,     // lay the image out for the steps in a file
 }
 
 data LoadOptions {
@@ -56,7 +58,7 @@ Address is FromText {
 }
 
 Command is cli.Cli
-BakeOptions is cli.Cli { out as "-o --out IMAGE" }
+BakeOptions is cli.Cli { out as "-o --out IMAGE", startup as "--startup FILE" }
 LoadOptions is cli.Cli { base as "--base ADDRESS" }
 
 StepOption is cli.Cli {
@@ -68,10 +70,10 @@ StepOption is cli.Cli {
   file as "--steps FILE"
 }
 
-data OutputIsInput {}
+data OutputIsInput { input: Text }
 
 OutputIsInput is Shown {
-  fn text(self) -> Text { "the image would replace its own graph" }
+  fn text(self) -> Text { "the image would replace its own {@input}" }
 }
 
 data NoObjects {}
@@ -82,7 +84,7 @@ NoObjects is Shown {
 
 claim never uses files except [files.read, bake]
 
-fn bake(graph_path: Path, image_path: Path, page_size: PageSize) {
+fn bake(graph_path: Path, image_path: Path, page_size: PageSize, startup_files: [cli.File]) {
   // What's saved is the file of an image that holds the graph that was read, which has an object.
   claim before io.save(_, contents, _) {
     any graph_parser.parse(_) returned graph {
@@ -99,13 +101,15 @@ fn bake(graph_path: Path, image_path: Path, page_size: PageSize) {
   claim if succeeds { io.save returned _ }
   claim never uses files except [files.read, io.save]
 
-  if io.is_same_file(graph_path, image_path) { fail OutputIsInput {} }
+  if io.is_same_file(graph_path, image_path) { fail OutputIsInput { input: "graph" } }
   graph = graph_parser.parse(io.read(graph_path))
 
   // This is what a generator leaves if it fails before it prints anything.
   if graph.objects.is_empty() { fail NoObjects {} }
-  baked = baker.bake(graph, page_size)
-  summary = report.image_summary(baked)
+  usage = usage_of(graph, read_startup(startup_files, image_path))
+  baked = baker.bake(graph, page_size, usage)
+  var summary = report.image_summary(baked)
+  if not startup_files.is_empty() { summary.add("\n{report.startup_summary(baked, usage)}") }
 
   // The summary would spoil an image that goes to standard output.
   is_printed = io.is_same_file(image_path, "/dev/stdout")
@@ -114,6 +118,16 @@ fn bake(graph_path: Path, image_path: Path, page_size: PageSize) {
 }
 
 fn read_steps(file: cli.File) -> List<Step> { step_file.parse(file.text(), io.read(file.path())) }
+
+fn read_startup(files: [cli.File], image_path: Path) -> List<Step> {
+  var gathered = List<Step>()
+  for file in files {
+    if io.is_same_file(file.path(), image_path) { fail OutputIsInput { input: "startup file" } }
+    gathered.append(read_steps(file))
+  }
+
+  gathered
+}
 
 fn steps_of(option: StepOption) -> List<Step> {
   action: Action = match option {
@@ -169,7 +183,8 @@ fn load(image_path: Path, options: LoadOptions) {
 
 fn run(command: Command) {
   match command {
-    :bake(graph, options) => bake(graph.path(), options.out.path(), options.page_size)
+    :bake(graph, options) =>
+      bake(graph.path(), options.out.path(), options.page_size, options.startup)
     :load(image, options) => load(image.path(), options)
   }
 }

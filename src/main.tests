@@ -410,3 +410,157 @@ test "damage is reported without a step's line, and a walk of depth 0 is a read"
       == refuses("object menu is damaged: a pointer's target isn't in any object")
   })
 }
+
+const menus = """
+  readonly home
+    ptr title
+    ptr cursor
+  readonly setup
+    ptr help
+    ptr home
+    zeros 96
+  writable cursor
+    ptr setup+8
+    u32 0
+  readonly help
+    zeros 100
+  readonly title
+    text "Home"
+  writable guide
+    zeros 128
+  writable log
+    zeros 70
+  writable volume
+    u8 20
+  writable channel
+    u16 1
+  """
+
+const boot = "# the first screen\nwrite channel\nwalk home 1\n\nread log\nread volume\n"
+  + "write volume  # as it was left\n"
+
+fn bake_menus(options: Str) -> CommandResult {
+  run_command("bake menus.graph --page-size 64 {options}")
+}
+
+fn with_startup_image(scene: fn()) {
+  with_tool(() => {
+    write_file("menus.graph", menus)
+    write_file("boot.steps", boot)
+    expect bake_menus("-o tv.img --startup boot.steps") == prints("""
+      9 objects in 9 pages of 64 bytes, 1 with pointers
+      startup uses 6 objects in 4 pages, 2 private
+      """)
+    scene()
+  })
+}
+
+test "a startup is replayed on the image that was baked for it" with scenarios {
+  with_startup_image(() => {
+    expect run_command("load tv.img --base 0x1000 --steps boot.steps --trace") == prints("""
+      page 5 at 0x1140 is private
+      page 2 at 0x1080 is private
+        0x1080 -> 0x1000
+        0x1088 -> 0x1090
+        0x1090 -> 0x10a8
+        0x10a0 -> 0x1005
+        0x10a8 -> 0x1080
+      page 0 at 0x1000 is shared
+      page 6 at 0x1180 is shared
+      base            0x1000
+      private pages   2 of 9 (1 fixed up, 1 only written)
+      shared pages    7 (2 read, 5 unused)
+      pointers fixed  5
+      """)
+  })
+}
+
+test "other steps run on it too, and its dump keeps the declared order" with scenarios {
+  with_startup_image(() => {
+    write_file("near.steps", "\u{feff}walk home 0\r\nwalk home 2\r\n")
+    write_file("far.steps", "walk home 0x3")
+    options = "--page 8 --steps near.steps --read volume --steps far.steps --trace --dump"
+    expect run_command("load tv.img --base 0x2000 {options}") == prints("""
+      page 8 at 0x2200 is shared
+      page 2 at 0x2080 is private
+        0x2080 -> 0x2000
+        0x2088 -> 0x2090
+        0x2090 -> 0x20a8
+        0x20a0 -> 0x2005
+        0x20a8 -> 0x2080
+      page 0 at 0x2000 is shared
+      page 3 at 0x20c0 is shared
+      page 4 at 0x2100 is shared
+      page 5 at 0x2140 is shared
+      page 1 at 0x2040 is shared
+      readonly home align 8
+        ptr title
+        ptr cursor
+      readonly setup align 8
+        ptr help
+        ptr home
+        zeros 96
+      writable cursor align 8
+        ptr setup+8
+        zeros 4
+      readonly help align 1
+        zeros 100
+      readonly title align 1
+        text "Home"
+      writable guide align 1
+        zeros 128
+      writable log align 1
+        zeros 70
+      writable volume align 1
+        hex 14
+      writable channel align 2
+        hex 0100
+      """)
+  })
+}
+
+test "the dump bakes into the same image, however the steps are split or ordered" with scenarios {
+  with_startup_image(() => {
+    write_file("menus.graph", run_command("load tv.img --base 64 --dump").stdout)
+    write_file("a.steps", "write volume\nread volume\nread log\nread title")
+    write_file("b.steps", "walk home 1\nwrite channel\nread channel")
+    expect bake_menus(
+      "-o again.img --startup a.steps --startup b.steps --startup a.steps"
+    ).exit_code == 0
+    expect read_file_bytes("again.img") == read_file_bytes("tv.img")
+  })
+}
+
+test "bake reports the graph's mistakes, then the files' in order, then the steps'" with scenarios {
+  with_tool(() => {
+    write_file("one.graph", "readonly title\n  text \"Home\"\n")
+    write_file("wide.graph", "readonly title align 8192\n  u8 1\n")
+    write_file("none", "# generated\n")
+    write_file("good", "read title\n")
+    write_file("logo", "read title\n\nwalk logo 2\n")
+    write_file("write", "write title\nread logo\n")
+    write_file("page", "write title\npage 0\n")
+    write_file("out", "read title\n")
+    for (arguments, message) in [
+      ("none --startup out --startup missing", "the graph has no objects"),
+      ("one.graph --startup logo --startup missing", `"missing": no such file or folder`),
+      ("one.graph --startup none --startup good", `"none": the file has no steps`),
+      ("one.graph --startup good --startup none --startup out", `"none": the file has no steps`),
+      ("one.graph --startup good --startup ./out", "the image would replace its own startup file"),
+      ("one.graph --startup logo", `"logo": line 3: the image has no object named logo`),
+      ("one.graph --startup write --startup logo", `"write": line 1: object title is read-only`),
+      ("wide.graph --startup write", `"write": line 1: object title is read-only`),
+      ("wide.graph --startup good", "object title is aligned to more than a page"),
+    ] {
+      expect run_command("bake {arguments} -o out") == refuses(message)
+    }
+
+    for out in ["new.img", "missing/new.img", "/dev/stdout"] {
+      expect run_command("bake one.graph --startup logo --startup page -o {out}")
+        == refuses("\"page\": line 2: {step_file.Problem.bad_step.message}")
+    }
+
+    expect read_file("out") == "read title\n"
+    expect read_file_bytes("new.img") is none
+  })
+}

@@ -3,6 +3,7 @@
 must not panic
 
 import ./chain
+import ./graph { Usage }
 import ./image { Image }
 import ./loader { Loader }
 import ./units { pointer_size }
@@ -12,6 +13,44 @@ pub fn image_summary(image: Image) -> Text {
   pages = image.page_count().with_noun("page", "pages")
   chained = image.chain_starts.count(first => first is not none)
   "{objects} in {pages} of {image.page_size} bytes, {chained.with_commas()} with pointers"
+}
+
+pub fn startup_summary(image: Image, usage: Usage) -> Text {
+  (used, private) = startup_pages(image, usage)
+  objects = usage.used.size.with_noun("object", "objects")
+  "startup uses {objects} in {used.with_noun("page", "pages")}, {private.with_commas()} private"
+}
+
+// How many pages a startup uses, and how many of them it makes private.
+fn startup_pages(image: Image, usage: Usage) -> (Size, Size) {
+  is_used = pages_holding(image, usage.used)
+  is_written = pages_holding(image, usage.written)
+  var used = 0, private = 0
+  for number, first in image.chain_starts {
+    if is_used[number] { used += 1 }
+    if is_written[number] or (is_used[number] and first is not none) { private += 1 }
+  }
+
+  (used, private)
+}
+
+// Whether each page has part of any of these objects.
+fn pages_holding(image: Image, indexes: Set<Size>) -> List<Bool> {
+  claim result.size == image.page_count()
+  claim every number, is_held in result {
+    is_held == any index in 0..image.symbols.size {
+      indexes.has(index) and image.is_on_page(index, number)
+    }
+  }
+
+  var marks = List.filled(image.page_count(), false)
+  for index in 0..image.symbols.size {
+    if not indexes.has(index) { continue }
+    (first, last) = image.pages_of(index)
+    marks[first..last + 1].fill(true)
+  }
+
+  marks
 }
 
 // Each number that the summary prints.

@@ -1,10 +1,13 @@
+import ./baker
 import ./reach { unlimited }
-import ./samples { ShortDepth, Sketch, objects_near, sparse_graph_of }
+import ./report
+import ./samples { Pages, ShortDepth, objects_near, sparse_graph_of }
 
 type Use = read | write | walk | walk_to(ShortDepth)
 
-test "a startup uses what a plain model finds, one step at a time" (
+test "a startup uses what a plain model finds, and the pages that a load counts" (
   seed: u32,
+  pages: Pages,
   uses: List<(Use, u8)>,
 ) {
   source = sparse_graph_of(seed)
@@ -38,4 +41,13 @@ test "a startup uses what a plain model finds, one step at a time" (
     reason: :no_object("x"),
     ..,
   }
+
+  usage = usage_of(source, startup)
+  baked = baker.bake(source, pages.size, usage)
+  loaded = steps.load_and_run(baked, 1 << 20, startup)
+  objects = expected.used.size.with_noun("object", "objects")
+  used = loaded.used_pages.size.with_noun("page", "pages")
+  private = loaded.pages.count(page => page is :private(_))
+  expect report.startup_summary(baked, usage)
+    == "startup uses {objects} in {used}, {private} private"
 }

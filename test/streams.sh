@@ -46,3 +46,21 @@ for text in '' '\n' '# generated' '\357\273\277' \
     cmp good.img tv.img
   done
 done
+
+# A step file may be a pipe too.
+printf 'readonly title\n  text "Home"\n' > one.graph
+printf 'walk title\nread title\n' | "$PROGRAM" bake one.graph -o one.img --startup /dev/stdin > out
+diff - out <<'END'
+1 object in 1 page of 4096 bytes, 0 with pointers
+startup uses 1 object in 1 page, 0 private
+END
+echo 'read title' | "$PROGRAM" bake one.graph -o /dev/stdout --startup /dev/stdin | cmp one.img -
+echo 'walk menu 1' | "$PROGRAM" load tv.img --base 4096 --steps /dev/stdin > out
+grep -qx 'shared pages    1 (1 read, 0 unused)' out
+
+code=0
+true | "$PROGRAM" bake one.graph -o tv.img --startup /dev/stdin > out 2> err || code=$?
+test "$code" = 1
+echo 'objimage: "/dev/stdin": the file has no steps' | cmp - err
+test ! -s out
+cmp good.img tv.img
