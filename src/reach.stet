@@ -90,3 +90,27 @@ pub fn spread(targets: [List<Size>], edit reaches: [Reach]) {
     queue_targets(targets[index], after_pointer(reaches[index]), edit reaches, edit waiting)
   }
 }
+
+// Raises each object's reach until it stops just short of the nearest object that's unreached.
+pub fn widen(targets: [List<Size>?], edit reaches: [Reach]) {
+  proved require targets.size == reaches.size
+
+  var nearness =
+    reaches.map(reach => Reach(if reach == unreached { unlimited - 1 } else { unreached }))
+  spread(sources_of(targets), edit nearness)
+  for index, near in nearness {
+    distance = unlimited - 1 - near
+    reaches[index] = max(reaches[index], distance - 1)
+  }
+}
+
+// For each object, those that are known to point to it.
+fn sources_of(targets: [List<Size>?]) -> List<List<Size>> {
+  var sources = List.filled(targets.size, List<Size>())
+  for index, known in targets {
+    next = known else continue
+    for target in next { sources[target].push(index) }
+  }
+
+  sources
+}

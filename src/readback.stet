@@ -7,7 +7,9 @@ import ./chain
 import ./graph { Graph, Object, Pointer, pointers_fit }
 import ./image { Image }
 import ./loader { Loader, only_reads }
-import ./reach { Depth, Reach, after_pointer, is_within, queue_targets, room_to_grow, unreached }
+import ./reach {
+  Depth, Reach, after_pointer, is_within, queue_targets, room_to_grow, unlimited, unreached, widen,
+}
 import ./rules { has_blank_pointers, holds, is_in_pointer }
 import ./units { ImageSize, Offset, pointer_size }
 
@@ -385,7 +387,11 @@ pub type Walks {
   finder: ObjectFinder,
   reaches: List<Reach>,
   targets: List<List<Size>?>,  // What each object points to, once a walk has read it.
+  allowance: Int,  // How many more objects and pointers may be visited before reaches are widened.
 }
+
+// Widening costs about as much as this many visits to every object and pointer.
+const widening_cost = 16
 
 // Whether each object that was reached has been read, and so has all that's within its reach.
 pub spec fn Walks.is_for(self, loader: Loader) -> Bool {
@@ -402,6 +408,17 @@ fn Walks.new(image: Image) -> Walks {
     finder: ObjectFinder(image),
     reaches: List.filled(image.symbols.size, Reach(unreached)),
     targets: List.filled(image.symbols.size, none),
+    allowance: widening_cost * image.symbols.size,
+  }
+}
+
+// Ever deeper walks would go over the same objects again and again, even with nothing left to read.
+// Widening stops that, and waits until they've done as much work as it will.
+fn Walks.widen_if_due(edit self) {
+  if @allowance > 0 { return }
+  widen(@targets, edit @reaches)
+  for known in @targets {
+    @allowance = @allowance.saturating_add(widening_cost * (1 + (known?.size else 0)))
   }
 }
 
@@ -423,7 +440,9 @@ pub fn walk(edit loader: Loader, edit walks: Walks?, root: Size, depth: Depth) {
     }
   }
 
-  earlier = walks.take() else Walks(loader.image)
+  var earlier = walks.take() else Walks(loader.image)
+  if depth != unlimited { earlier.widen_if_due() }
+  var allowance = earlier.allowance
   finder = take earlier.finder
   var reaches = take earlier.reaches, targets = take earlier.targets, waiting = Deque<Size>()
   queue_targets([root], depth, edit reaches, edit waiting)
@@ -437,8 +456,9 @@ pub fn walk(edit loader: Loader, edit walks: Walks?, root: Size, depth: Depth) {
 
     if targets[index] is some(next) {
       queue_targets(next, after_pointer(reaches[index]), edit reaches, edit waiting)
+      allowance = allowance.saturating_sub(1 + next.size)
     }
   }
 
-  walks = Walks { finder, reaches, targets }
+  walks = Walks { finder, reaches, targets, allowance }
 }

@@ -1,8 +1,7 @@
 import random
 import ./baker
 import ./image { Symbol }
-import ./reach { unlimited }
-import ./samples { Field, Pages, Sketch, graph_of }
+import ./samples { Field, Pages, ShortDepth, Sketch, graph_of, objects_near, sparse_graph_of }
 
 type Region = bottom | top | anywhere(u64)
 
@@ -85,6 +84,26 @@ test "a walk goes on past the objects where an earlier one stopped" {
   expect loader.used_pages == [0, 1, 2, 3]
   walk(edit loader, edit walks, 0, each(3, unlimited - 1, unlimited))
   expect loader.used_pages == [0, 1, 2, 3, 4]
+}
+
+test "what earlier walks remember never changes a walk's pages or their order" (
+  seed: u32,
+  drawn: List<(u8, ShortDepth?, Bool)>,
+) {
+  source = sparse_graph_of(seed)
+  baked = baker.bake(source, 64)
+  var loader = Loader(baked, 64), walks: Walks? = none, expected = List<Size>()
+  for (choice, depth, is_widened) in drawn {
+    root = Int(choice) % source.objects.size
+    if is_widened and edit walks is some(found) { found.allowance = 0 }
+    walk(edit loader, edit walks, root, depth else unlimited)
+    for index in objects_near(source, root, depth else source.objects.size) {
+      (first, last) = baked.pages_of(index)
+      for number in first..=last { expected.push_unique(number) }
+    }
+
+    expect loader.used_pages == expected
+  }
 }
 
 // Reads an image that has a byte at offset 0 and a pointer to it at 64, with another directory.
