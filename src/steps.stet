@@ -102,7 +102,12 @@ pub spec fn shares_constants(loader: Loader, graph: Graph) -> Bool {
 }
 
 // What the steps of one load remember, so that none of them has to go through the whole image.
-pub type Cache { indexes_by_name: Map<Str, Size>, walks: Walks? = none }
+pub type Cache {
+  indexes_by_name: Map<Str, Size>,
+  walks: Walks? = none,
+  already_read: Set<Size> = Set(),
+  already_written: Set<Size> = Set(),
+}
 
 pub fn Cache.new(image: Image) -> Cache {
   claim indexes_names(result.indexes_by_name, image)
@@ -114,6 +119,14 @@ pub fn Cache.new(image: Image) -> Cache {
 
 spec fn Cache.is_for(self, loader: Loader) -> Bool {
   indexes_names(@indexes_by_name, loader.image)
+    and every index in 0..loader.image.symbols.size {
+      every number in 0..loader.pages.size {
+        if loader.image.is_on_page(index, number) {
+          (loader.has_used(number) or not @already_read.has(index))
+            and (loader.is_private(number) or not @already_written.has(index))
+        }
+      }
+    }
     and if @walks is some(found) { found.is_for(loader) }
 }
 
@@ -217,11 +230,16 @@ pub fn run(edit loader: Loader, edit cache: Cache, action: Action) {
   }
 
   match action {
-    :read(name) => loader.touch_object(cache.find(name))
+    :read(name) => {
+      index = cache.find(name)
+      if not cache.already_read.has(index) { loader.touch_object(index) }
+      cache.already_read.add(index)
+    }
     :write(name) => {
       index = cache.find(name)
       if not loader.image.symbols[index].is_writable { fail BadStep.read_only(name) }
-      write_object(edit loader, index)
+      if not cache.already_written.has(index) { write_object(edit loader, index) }
+      cache.already_written.add(index)
     }
     :walk(name, depth) => {
       root = cache.find(name)

@@ -30,3 +30,14 @@ check tv.graph '"write state" i % 400 * 250' 400 2 2
 for depth in 1 12 i '100000 - i' '"0xffffffffffffffff"'; do
   check tv.graph "\"walk menu\" i, $depth" 200,000 977 586
 done
+
+# No step goes through this object's million pages a second time.
+printf 'writable frame\n  zeros 0x4000000\n' > frame.graph
+for step in read write walk; do
+  yes "$step frame" | head -n 100000 > boot.steps
+  "$PROGRAM" bake frame.graph -o tv.img --page-size 64 --startup boot.steps > out
+  grep -q '^startup uses 1 object in 1,048,576 pages' out
+  [ "$step" != write ] || grep -q ', 1,048,576 private$' out
+  "$PROGRAM" load tv.img --base 0x1000 --steps boot.steps > out
+  grep -q ' 0 unused)$' out
+done
