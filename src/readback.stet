@@ -8,7 +8,8 @@ import ./graph { Graph, Object, Pointer, pointers_fit }
 import ./image { Image }
 import ./loader { Loader, only_reads }
 import ./reach {
-  Depth, Reach, after_pointer, is_within, queue_targets, room_to_grow, unlimited, unreached, widen,
+  Depth, Reach, are_targets_of, covers, is_settled, is_spread, is_within, pass_on, queue_targets,
+  room_to_grow, unlimited, unreached, widen,
 }
 import ./rules { has_blank_pointers, holds, is_in_pointer }
 import ./units { ImageSize, Offset, pointer_size }
@@ -386,7 +387,8 @@ pub spec fn is_on_walk(image: Image, graph: Graph, root: Int, depth: Depth, numb
 pub type Walks {
   finder: ObjectFinder,
   reaches: List<Reach>,
-  targets: List<List<Size>?>,  // What each object points to, once a walk has read it.
+  is_read: List<Bool>,
+  targets: List<List<Size>>,  // What each object points to, once a walk has read it.
   allowance: Int,  // How many more objects and pointers may be visited before reaches are widened.
 }
 
@@ -397,17 +399,30 @@ const widening_cost = 16
 pub spec fn Walks.is_for(self, loader: Loader) -> Bool {
   @finder.is_for(loader.image)
     and @reaches.size == loader.image.symbols.size
-    and @targets.size == @reaches.size
-    and every index in 0..@reaches.size {
-      @reaches[index] == unreached or has_used_object(loader, index)
+    and @is_read.size == @reaches.size
+    and is_settled(@targets, @reaches, [])
+    and every index, is_read in @is_read {
+      is_read == (@reaches[index] != unreached) and (not is_read or has_used_object(loader, index))
     }
+    and knows_targets(loader.image, @is_read, @targets)
+}
+
+spec fn knows_targets(image: Image, is_read: [Bool], targets: [List<Size>]) -> Bool {
+  every graph: Graph {
+    if holds(image, graph) {
+      every index, object in graph.objects {
+        not is_read[index] or are_targets_of(targets[index], object)
+      }
+    }
+  }
 }
 
 fn Walks.new(image: Image) -> Walks {
   Walks {
     finder: ObjectFinder(image),
     reaches: List.filled(image.symbols.size, Reach(unreached)),
-    targets: List.filled(image.symbols.size, none),
+    is_read: List.filled(image.symbols.size, false),
+    targets: List.filled(image.symbols.size, List<Size>()),
     allowance: widening_cost * image.symbols.size,
   }
 }
@@ -415,11 +430,42 @@ fn Walks.new(image: Image) -> Walks {
 // Ever deeper walks would go over the same objects again and again, even with nothing left to read.
 // Widening stops that, and waits until they've done as much work as it will.
 fn Walks.widen_if_due(edit self) {
+  proved require is_settled(@targets, @reaches, [])
+  claim is_settled(@targets, @reaches, [])
+  claim identical(self, Walks { ..old self, reaches: @reaches, allowance: @allowance })
+  claim every index, before in old @reaches {
+    (@reaches[index] == unreached) == (before == unreached)
+  }
+
   if @allowance > 0 { return }
   widen(@targets, edit @reaches)
-  for known in @targets {
-    @allowance = @allowance.saturating_add(widening_cost * (1 + (known?.size else 0)))
+  for next in @targets {
+    @allowance = @allowance.saturating_add(widening_cost * (1 + next.size))
   }
+}
+
+// Reads one object, and returns those that it points to.
+fn read_targets(edit loader: Loader, finder: ObjectFinder, index: Size) -> List<Size> {
+  proved require index < loader.image.symbols.size and finder.is_for(loader.image)
+  claim terminates
+  claim only_reads(old loader, loader)
+  claim if succeeds {
+    every target in result { target < loader.image.symbols.size }
+  }
+
+  claim if succeeds {
+    every number in 0..loader.pages.size {
+      loader.has_used(number)
+        == ((old loader).has_used(number) or loader.image.is_on_page(index, number))
+    }
+  }
+
+  claim every graph: Graph {
+    if holds(loader.image, graph) { succeeds and are_targets_of(result, graph.objects[index]) }
+  }
+
+  loader.touch_object(index)
+  pointers_of(loader, finder, index).map(pointer => pointer.target)
 }
 
 // Reads an object, and each one that's at most `depth` pointers from it, nearest first. It stops
@@ -442,23 +488,66 @@ pub fn walk(edit loader: Loader, edit walks: Walks?, root: Size, depth: Depth) {
 
   var earlier = walks.take() else Walks(loader.image)
   if depth != unlimited { earlier.widen_if_due() }
-  var allowance = earlier.allowance
   finder = take earlier.finder
-  var reaches = take earlier.reaches, targets = take earlier.targets, waiting = Deque<Size>()
+  var reaches = take earlier.reaches, is_read = take earlier.is_read, targets = take earlier.targets
+  var allowance = earlier.allowance, waiting = Deque<Size>()
+  spec was_reached = reaches
+  prove every graph: Graph {
+    if holds(loader.image, graph) {
+      every other in 0..reaches.size { is_read[other] == covers(graph, reaches, other) }
+    }
+  } by {
+    reach.covered_is_reached(graph, reaches)
+  }
+
   queue_targets([root], depth, edit reaches, edit waiting)
   while waiting.pop_front() is some(index) {
     decreases waiting.size + room_to_grow(reaches)
-
-    if targets[index] is none {
-      loader.touch_object(index)
-      targets[index] = pointers_of(loader, finder, index).map(pointer => pointer.target)
+    invariant only_reads(old loader, loader) and reaches.size == loader.image.symbols.size
+    invariant is_read.size == reaches.size and reaches[root] >= depth
+    invariant is_settled(targets, reaches, waiting.items())
+    invariant knows_targets(loader.image, is_read, targets)
+    invariant every other in 0..reaches.size {
+      (reaches[other] != unreached) == (is_read[other] or waiting.items().has(other))
     }
 
-    if targets[index] is some(next) {
-      queue_targets(next, after_pointer(reaches[index]), edit reaches, edit waiting)
-      allowance = allowance.saturating_sub(1 + next.size)
+    invariant every number in 0..loader.pages.size {
+      loader.has_used(number)
+        == ((old loader).has_used(number) or any other in 0..is_read.size {
+          is_read[other] and loader.image.is_on_page(other, number)
+        })
     }
+
+    invariant every graph: Graph {
+      if holds(loader.image, graph) {
+        every other in 0..reaches.size {
+          not covers(graph, reaches, other)
+            or was_reached[other] != unreached
+            or is_within(graph, root, depth, other)
+        }
+      }
+    }
+
+    if not is_read[index] {
+      targets[index] = read_targets(edit loader, finder, index)
+      is_read[index] = true
+    }
+
+    pass_on(targets, index, edit reaches, edit waiting)
+    allowance = allowance.saturating_sub(1 + targets[index].size)
   }
 
-  walks = Walks { finder, reaches, targets, allowance }
+  prove every graph: Graph {
+    if holds(loader.image, graph) {
+      every other in 0..reaches.size {
+        is_read[other] == covers(graph, reaches, other)
+          and (is_read[other] or not is_within(graph, root, depth, other))
+      }
+    }
+  } by {
+    reach.covered_is_reached(graph, reaches)
+    reach.all_within_is_reached(graph, reaches, root, depth)
+  }
+
+  walks = Walks { finder, reaches, is_read, targets, allowance }
 }
