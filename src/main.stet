@@ -15,7 +15,7 @@ import ./reach { unlimited }
 import ./readback
 import ./report
 import ./rules
-import ./startup { usage_of }
+import ./startup { is_usage_of, name_objects, usage_of }
 import ./step_file
 import ./steps { Action, Step }
 import ./units { PageSize }
@@ -96,6 +96,24 @@ fn bake(graph_path: Path, image_path: Path, page_size: PageSize, startup_files: 
     }
   }
 
+  // It's laid out for the steps of the startup files, and the summary counts those steps' pages.
+  claim before baker.bake(graph, _, usage) {
+    any read_startup(_, _) returned given {
+      name_objects(given) and is_usage_of(usage, graph, given)
+    }
+  }
+
+  claim baker.bake.calls.size <= 1
+  claim before io.save(_, contents, _) {
+    any baker.bake(_, _, _) returned baked { contents == image_file.file_of(baked) }
+  }
+
+  claim before report.startup_summary(counted, counted_usage) {
+    any baker.bake(_, _, usage) returned baked {
+      counted == baked and identical(counted_usage, usage)
+    }
+  }
+
   // A bake that's refused has saved no image, and has printed nothing.
   claim if fails { io.save never returned _ and Console.print never called }
   claim if succeeds { io.save returned _ }
@@ -120,6 +138,8 @@ fn bake(graph_path: Path, image_path: Path, page_size: PageSize, startup_files: 
 fn read_steps(file: cli.File) -> List<Step> { step_file.parse(file.text(), io.read(file.path())) }
 
 fn read_startup(files: [cli.File], image_path: Path) -> List<Step> {
+  claim if succeeds { name_objects(result) }
+
   var gathered = List<Step>()
   for file in files {
     if io.is_same_file(file.path(), image_path) { fail OutputIsInput { input: "startup file" } }
@@ -129,7 +149,23 @@ fn read_startup(files: [cli.File], image_path: Path) -> List<Step> {
   gathered
 }
 
+spec fn stands_for(option: StepOption, action: Action) -> Bool {
+  match action {
+    :read(name) => option is :read(given) and given == name
+    :write(name) => option is :write(given) and given == name
+    :walk(name, depth) => option is :walk(given) and given == name and depth == unlimited
+    :page(number) => option is :page(given) and given == number
+    :all_pages => option is :all_pages
+  }
+}
+
 fn steps_of(option: StepOption) -> List<Step> {
+  claim if option is :file(named) {
+    fails or any read_steps(file) returned found { identical(file, named) and result == found }
+  } else {
+    succeeds and result is [step] and stands_for(option, step.action)
+  }
+
   action: Action = match option {
     :read(name) => :read(name)
     :write(name) => :write(name)
@@ -143,6 +179,16 @@ fn steps_of(option: StepOption) -> List<Step> {
 }
 
 fn gather_steps(options: [StepOption]) -> List<Step> {
+  // Each option's steps are there once, at that option's place.
+  claim before steps_of(option) {
+    steps_of.calls.size < options.size and identical(options[steps_of.calls.size], option)
+  }
+
+  claim if succeeds {
+    steps_of.calls.size == options.size
+      and result == steps_of.calls.flat_map(call => call.result else [])
+  }
+
   var gathered = List<Step>()
   for option in options { gathered.append(steps_of(option)) }
   gathered

@@ -229,6 +229,26 @@ proof fn routes_go_through_pointers(graph: Graph, root: Size, depth: Depth) {
   }
 }
 
+pub proof fn deeper_covers_more(graph: Graph, root: Size, depth: Reach, deeper: Reach) {
+  require root < graph.objects.size and depth <= deeper
+  decreases depth + 1
+  claim every index in 0..graph.objects.size {
+    is_within(graph, root, deeper, index) or not is_within(graph, root, depth, index)
+  }
+
+  if unreached < depth < deeper {
+    routes_go_through_pointers(graph, root, deeper)
+    prove every pointer in graph.objects[root].pointers {
+      every index in 0..graph.objects.size {
+        is_within(graph, root, deeper, index)
+          or not is_within(graph, pointer.target, depth - 1, index)
+      }
+    } by {
+      deeper_covers_more(graph, pointer.target, depth - 1, after_pointer(deeper))
+    }
+  }
+}
+
 // Once the reaches have spread, all that's within an object's reach has been reached.
 pub proof fn all_within_is_reached(graph: Graph, reaches: [Reach], root: Size, depth: Reach) {
   require is_spread(graph, reaches) and root < reaches.size and depth <= reaches[root]

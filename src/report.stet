@@ -3,9 +3,12 @@
 must not panic
 
 import ./chain
-import ./graph { Usage }
+import ./graph { Graph, Usage }
 import ./image { Image }
 import ./loader { Loader }
+import ./rules { holds }
+import ./startup { has_any_on_page, is_usage_of, name_objects }
+import ./steps { Step, is_after }
 import ./units { pointer_size }
 
 pub fn image_summary(image: Image) -> Text {
@@ -21,12 +24,27 @@ pub fn startup_summary(image: Image, usage: Usage) -> Text {
   "startup uses {objects} in {used.with_noun("page", "pages")}, {private.with_commas()} private"
 }
 
+spec fn makes_private(image: Image, usage: Usage, number: Int) -> Bool {
+  has_any_on_page(image, usage.written, number)
+    or (has_any_on_page(image, usage.used, number) and image.chain_starts[number] is not none)
+}
+
 // How many pages a startup uses, and how many of them it makes private.
 fn startup_pages(image: Image, usage: Usage) -> (Size, Size) {
+  spec numbers = range_list(0, image.page_count())
+
+  claim result.0 == numbers.count(number => has_any_on_page(image, usage.used, number))
+  claim result.1 == numbers.count(number => makes_private(image, usage, number))
+
   is_used = pages_holding(image, usage.used)
   is_written = pages_holding(image, usage.written)
   var used = 0, private = 0
   for number, first in image.chain_starts {
+    spec done = range_list(0, number)
+
+    invariant used == done.count(other => has_any_on_page(image, usage.used, other))
+    invariant private == done.count(other => makes_private(image, usage, other))
+
     if is_used[number] { used += 1 }
     if is_written[number] or (is_used[number] and first is not none) { private += 1 }
   }
@@ -37,11 +55,7 @@ fn startup_pages(image: Image, usage: Usage) -> (Size, Size) {
 // Whether each page has part of any of these objects.
 fn pages_holding(image: Image, indexes: Set<Size>) -> List<Bool> {
   claim result.size == image.page_count()
-  claim every number, is_held in result {
-    is_held == any index in 0..image.symbols.size {
-      indexes.has(index) and image.is_on_page(index, number)
-    }
-  }
+  claim every number, is_held in result { is_held == has_any_on_page(image, indexes, number) }
 
   var marks = List.filled(image.page_count(), false)
   for index in 0..image.symbols.size {
@@ -110,6 +124,22 @@ fn counts_of(loader: Loader) -> Counts {
     only_read,
     unused,
     pointers,
+  }
+}
+
+// The loader is any that `load_and_run` could return for these steps, so it has any permitted base.
+pub proof fn bake_counts_what_load_does(loader: Loader, graph: Graph, given: [Step], usage: Usage) {
+  require holds(loader.image, graph) and is_after(loader, graph, given)
+  require name_objects(given) and is_usage_of(usage, graph, given)
+  claim startup_pages(loader.image, usage).0 == loader.pages.size - counts_of(loader).unused
+  claim startup_pages(loader.image, usage).1 == counts_of(loader).private
+
+  rules.chains_are_where_pointers_are(loader.image, graph)
+  prove every number in 0..loader.pages.size {
+    loader.has_used(number) == has_any_on_page(loader.image, usage.used, number)
+      and loader.is_private(number) == makes_private(loader.image, usage, number)
+  } by {
+    startup.steps_use_the_pages_of_their_objects(loader.image, graph, given, usage, number)
   }
 }
 

@@ -5,6 +5,7 @@ must not panic
 import ./graph { is_name }
 import ./graph_parser { blanks, byte_order_mark, check_is_one_line, parse_number }
 import ./reach { Depth, unlimited }
+import ./startup { name_objects }
 import ./steps { Action, Source, Step }
 
 pub table Problem | message: Str {
@@ -27,7 +28,7 @@ pub NoSteps is Shown {
 // `file` is the name that messages give the input.
 pub fn parse(file: Str, input: [u8]) -> List<Step> {
   claim terminates
-  claim if succeeds { result.size > 0 }
+  claim if succeeds { result.size > 0 and name_objects(result) }
 
   text = input.strip_prefix(byte_order_mark) else input
   var found = List<Step>(), line_number = 0
