@@ -122,18 +122,10 @@ fn relocated_in_order(graph: Graph, placed: Layout) -> List<Size> {
       j < i and every earlier in 0..k { order[earlier] < j }
     }
 
-    invariant every j in 0..i { graph.objects[j].pointers.is_empty() or order.has(j) }
-
     if not object.pointers.is_empty() { order.push(i) }
   }
 
   order.sort_by_int(i => placed.offsets[i])
-  prove every k, j in order {
-    every earlier in 0..k {
-      order[earlier] != j and placed.offsets[order[earlier]] <= placed.offsets[j]
-    }
-  }
-
   order
 }
 

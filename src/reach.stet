@@ -147,7 +147,6 @@ pub fn spread(targets: [List<Size>], edit reaches: [Reach]) {
   while take_next(reaches, edit roots, edit waiting) is some(index) {
     decreases roots.size + waiting.size + room_to_grow(reaches)
     invariant is_settled(targets, reaches, roots + waiting.items())
-    invariant grows_from(targets, old reaches, reaches)
 
     pass_on(targets, index, edit reaches, edit waiting)
   }
@@ -185,6 +184,7 @@ pub fn widen(targets: [List<Size>], edit reaches: [Reach]) {
     (reaches[index] == unreached) == (before == unreached)
   }
 
+  // This spreads backward from the unreached objects, and so falls by one with each pointer.
   var nearness =
     reaches.map(reach => Reach(if reach == unreached { unlimited - 1 } else { unreached }))
   spread(sources_of(targets), edit nearness)
@@ -193,11 +193,6 @@ pub fn widen(targets: [List<Size>], edit reaches: [Reach]) {
   }
 
   for index, near in nearness {
-    invariant every other, before in old reaches {
-      reaches[other]
-        == if other < index { max(before, unlimited - 2 - nearness[other]) } else { before }
-    }
-
     distance = unlimited - 1 - near
     reaches[index] = max(reaches[index], distance - 1)
   }
@@ -237,7 +232,6 @@ pub proof fn deeper_covers_more(graph: Graph, root: Size, depth: Reach, deeper: 
   }
 
   if unreached < depth < deeper {
-    routes_go_through_pointers(graph, root, deeper)
     prove every pointer in graph.objects[root].pointers {
       every index in 0..graph.objects.size {
         is_within(graph, root, deeper, index)

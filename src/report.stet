@@ -42,6 +42,7 @@ fn startup_pages(image: Image, usage: Usage) -> (Size, Size) {
   for number, first in image.chain_starts {
     spec done = range_list(0, number)
 
+    // Both claims hold for the pages so far.
     invariant used == done.count(other => has_any_on_page(image, usage.used, other))
     invariant private == done.count(other => makes_private(image, usage, other))
 

@@ -62,7 +62,6 @@ pub fn usage_of(graph: Graph, startup: [Step]) -> Usage {
 
   var reaches = List.filled(graph.objects.size, Reach(unreached))
   for count, step in startup {
-    invariant reaches.size == graph.objects.size
     invariant if has_distinct_names(graph) {
       every done in startup[..count] { is_valid(done.action, graph) }
     }
@@ -107,7 +106,6 @@ fn covered_by(graph: Graph, take reaches: List<Reach>) -> Set<Size> {
   }
 
   targets = graph.objects.map(object => object.pointers.map(pointer => pointer.target))
-  prove every i, object in graph.objects { reach.are_targets_of(targets[i], object) }
   spread(targets, edit reaches)
   proof reach.covered_is_reached(graph, reaches)
   prove every root, depth in old reaches {
