@@ -25,11 +25,12 @@ it to. Steps can be repeated, and run in the order given.
 | `--read NAME`, `--write NAME` | A step that reads or writes all of an object |
 | `--walk NAME` | A step that reads an object, and all that its pointers lead to |
 | `--page N`, `--all` | A step that reads one page, counting from 0, or every page |
+| `--steps FILE` | The steps in a step file, at this place among the others |
 | `--trace` | Lists the pages that the steps used, in order of first use, and each pointer that they fixed |
 | `--dump` | Reads every object after the steps, and prints the graph instead of the counts |
 
-A dump is the same at every base, and bakes into the same image again at the same page size,
-unless it's the empty dump of an old image without pages.
+A dump is the same at every base and for every startup. It bakes into the same image again, given
+the same page size and startup, unless it's the empty dump of an old image without pages.
 
 The exit code is 2 for a command line that can't be parsed, and 1 for any other refusal. It's 101 if
 what's printed can't be written, and 102 if memory runs out.
@@ -50,6 +51,23 @@ A graph without objects is refused, so a generator that prints nothing can't rep
 
 Pointers have 8 bytes. They and numbers are aligned to their size, as in a C struct.
 
+## Baking for a startup
+`bake --startup FILE` puts the objects that a step file uses together, so that they take few pages.
+It can be repeated, and the files' steps together are the startup. `load --steps FILE` replays one,
+on any image.
+
+    $ tmp/objimage bake examples/tv.graph -o tmp/tv.img --startup examples/boot.steps
+    13 objects in 7 pages of 4096 bytes, 2 with pointers
+    startup uses 6 objects in 3 pages, 2 private
+
+| Line of a step file | What it does |
+|-|-|
+| `read NAME`, `write NAME`, `walk NAME` | The same as `load`'s option |
+| `walk NAME DEPTH` | Reads the objects that are at most DEPTH pointers from NAME, nearest first |
+
+Numbers, names, blanks and comments are as in a graph. A file may be a pipe, and one without steps
+is refused.
+
 ## The image
 Its objects are in three groups, and each group begins on a new page:
 
@@ -57,24 +75,32 @@ Its objects are in three groups, and each group begins on a new page:
 2. Objects with pointers. A page that holds a pointer becomes private when it's first used.
 3. Writable objects without pointers. These pages are shared until they're written.
 
+In each group, the objects that the startup uses come first, and in the third, those that it writes
+come before those that it only reads. Otherwise objects keep their declared order.
+
 [src/chain.stet](src/chain.stet) describes a stored pointer, and
 [src/image_file.stet](src/image_file.stet) the file. Targets have 32 bits, so the pages can take up
 to 4 GiB. The file's structure is checked, but there's no checksum, so a flipped bit can give a
 different graph. Guarding the bytes is the job of the firmware that carries them.
 
 A million objects with 1.5 million pointers bake in about 1.3 s. Opening that image takes 0.2 s,
-fixing all of its pages another 0.02 s, and walking all of its objects 2 s, in one walk or many.
+fixing all of its pages another 0.02 s, and walking all of its objects 3 s, in one walk or many.
+100,000 steps add about 0.5 s to that bake, whatever their depths, and replay in 2 to 6 s. But in
+`load`, a walk with a depth retraces its route to any object that's still unread. So 100,000 walks
+that each go one object further down a list of 100,000 or more take 30 to 60 s.
+
 Everything is held in memory, with no limit: an image of 4 GiB needs 8 GiB to dump, or 12 GiB if
 it's all private, and an endless input is read until memory runs out.
 
 ## What's proved
 These hold for every graph that the parser returns, at every page size. The main statements are in
-[src/rules.stet](src/rules.stet), and on `bake`, `load_and_run` and `read_graph`.
+[src/rules.stet](src/rules.stet), and on `bake`, `usage_of`, `bake_counts_what_load_does`,
+`load_and_run` and `read_graph`.
 
 **Baking and the file**
 - `bake` always refuses a graph without objects, and doesn't try to save it.
-- The baker, which gets every other graph, only refuses one if an object is aligned to more than a
-  page, or there's no way to fit its three groups, each in its order, into 4 GiB.
+- The baker only refuses a graph if an object is aligned to more than a page, or there's no way to
+  fit its three groups, each in its order for the startup, into 4 GiB.
 - What `bake` saves is the file of an image of the parsed graph, and decoding that file gives the
   same image. Its directory has each object's name, size, alignment and writable flag.
 - A `bake` that fails has completed no save and printed no summary. Nothing but that save changes a
@@ -84,7 +110,14 @@ These hold for every graph that the parser returns, at every page size. The main
 - The objects are in the three groups, and each is at the lowest offset that its group, its order
   and its alignment allow.
 
-**Loading such an image,** at any permitted base and after any steps
+**A startup,** once its files are parsed into steps
+- Its steps are refused exactly if one names a missing object, or writes a read-only one.
+- The saved image is laid out for exactly the objects that those steps use and write. Within a
+  group, no unused object lies before a used one.
+- The pages and private pages that `bake` counts are those that `load` counts after the same steps,
+  at any permitted base.
+
+**Loading such an image,** baked for any startup or none, at any permitted base and after any steps
 - Reading the objects back, as `--dump` does, succeeds and gives exactly the graph that was baked.
 - Each pointer in a page that has been used holds its target's address, and the objects' other bytes
   there are as they were baked. Two loads at one base see the same bytes in a page that both have
@@ -94,8 +127,9 @@ These hold for every graph that the parser returns, at every page size. The main
 - A load is refused only for a base that isn't permitted, or a step that names a missing object or
   page, or writes a read-only object. Those are always refused.
 - The steps that the command line is parsed into run once each, in that order, until one is refused.
-- The pages that are used are exactly those that the steps ask for. For `--walk`, they're the pages
-  of the objects that the pointers lead to.
+  Those that a file is parsed into run at its place.
+- The pages that are used are exactly those that the steps ask for. For a walk, they're the pages
+  of the objects that the pointers lead to within its depth, whatever was read before.
 - A page is private exactly if it's used and has a pointer, or is written. Every page of a read-only
   object without pointers stays shared.
 - The report's numbers count exactly those pages, and the fix-ups made in them. The list that
@@ -114,7 +148,11 @@ The proofs take Stet's libraries as given, and stop where the next list begins.
 ## What's only tested
 - That the parser accepts all valid text, and gives the graph that the text means. It's only proved
   that its graphs are well formed.
-- The text of a dump, a trace, the reports and the messages, and the counts that `bake` prints.
+- That a step file gives the steps that its text means, and that `bake` takes the steps of all its
+  files. A depth of 2^32 or more is parsed as a full walk, since no image has more objects than that.
+- Which of several mistakes is reported, and that an image doesn't replace one of its inputs.
+- The text of a dump, a trace, the reports and the messages, and the counts that `bake` prints, apart
+  from working out a startup's pages.
 - That an image has no spare pages at its end, the order of the pages within one step, and how long
   steps take.
 - The command line, including that its steps are parsed in order, and that `load` passes its file to
@@ -128,4 +166,5 @@ The proofs take Stet's libraries as given, and stop where the next list begins.
 
 test/large.sh runs a million objects through the built program, and test/largest.sh an image of
 4 GiB. That one is skipped unless 10 GiB of memory and 5 GiB of disk are free. test/streams.sh sends
-images and empty graphs through real pipes.
+images, step files and empty graphs through real pipes. test/startup.sh bakes and replays files of
+100,000 steps.
