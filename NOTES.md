@@ -1,12 +1,7 @@
 # Notes
 
 ## Open questions
-- **Is a bad base a mistake in opening the image?** Today it is, so it's reported before any step
-  file is read. An object that's aligned to more than a page isn't found in parsing the graph, so
-  like a layout of over 4 GiB it's reported after the startup's mistakes.
-- **Is an image that would replace one of its inputs a mistake of the output's?** Today it counts as
-  that input's first mistake, as it always has for a graph. So for a startup file it comes after the
-  mistakes of the graph and of earlier files' lines, and before that file's own.
+None.
 
 ## Rules that always hold
 1. I get back the graph that I baked, at every permitted base address.
@@ -25,15 +20,25 @@
 10. The startup's pages and private pages, as `bake` prints them, are exactly those that `load`
     counts for the same steps on that image, at any permitted base.
 11. Within a group, no object that my startup leaves unused lies before one that it uses.
-12. An image baked for any startup keeps all of these rules.
+12. Once its page has been used, an end pointer holds exactly its object's address plus its object's
+    size.
+13. A graph without end pointers bakes into the same bytes as it did before they were allowed, with
+    or without a startup.
+14. The image's format stays, since the televisions already have their loader. Images that I've
+    already baked load as before.
+15. An image baked for any startup keeps all of these rules.
 
 ## Other rules
 - Pointers are 64-bit and little-endian. Pages have 4,096 bytes unless the image is baked for
   another size.
 - A permitted base is any multiple of the page size, apart from 0, at which the whole image fits
   below 2^64. At 0, a pointer to the first object would look like null.
-- A pointer just past its object's end is refused, since that can be the next object's address too.
-  For the same reason, an object can't be empty.
+- An object that an end pointer points to is followed by one spare zero byte, so that its end is
+  never another object's address, or outside the image. That byte counts toward its group's pages and
+  the 4 GiB, but isn't part of the object, so reading or writing the object doesn't use its page.
+- An address in an image belongs to the object that it's in, or else to the one that ends there. So
+  a pointer that damage moves to the first byte of padding after an object reads as an end pointer.
+- An object can't be empty, since its address could be the next object's too.
 - An image has no checksum, since guarding its bytes is the job of the firmware that carries it.
 - There's no limit on memory, apart from an image's 4 GiB.
 - A graph's lines end in LF or CR LF. A carriage return inside a line is refused, unless it's in
@@ -50,6 +55,9 @@
 - A step file without steps is refused, even beside others that have some.
 - Mistakes in parsing the graph or opening the image come first. Then every step file is read and
   parsed, in order, before any step is tried. The first mistake found is reported.
+- A bad base is reported before any step file is read. An object that's aligned to more than a page
+  is reported after the startup's mistakes, as is a layout of over 4 GiB.
+- An image that would replace one of its inputs is that input's first mistake.
 - An input's mistakes come before the output's, so a graph without objects is refused as such even
   if `-o` can't be written.
 - A disk that fails in a save's last sync isn't a refusal. `bake` reports the disk's error and exits
