@@ -1,9 +1,10 @@
 // An object graph, with no addresses in it. It's what is baked, and what a loaded image yields.
 
-import ./units { Alignment, Offset, max_image_size, pointer_size }
+import ./units { Alignment, ImageSize, Offset, max_image_size, pointer_size }
 
 // The field at `offset` in an object, which points `target_offset` bytes into another, or itself.
-pub data Pointer { offset: Offset, target: Size, target_offset: Offset }
+// If that's its target's size, it's an end pointer.
+pub data Pointer { offset: Offset, target: Size, target_offset: ImageSize }
 
 // A null pointer needs no fixing, so it's just eight zero bytes, and isn't among the `pointers`.
 pub data Object {
@@ -17,7 +18,7 @@ pub data Object {
 pub data Graph { objects: List<Object> }
   where every object in objects {
     every pointer in object.pointers {
-      pointer.target < objects.size and pointer.target_offset < objects[pointer.target].bytes.size
+      pointer.target < objects.size and pointer.target_offset <= objects[pointer.target].bytes.size
     }
   }
 

@@ -99,6 +99,12 @@ fn ObjectFinder.extent_at(self, offset: Int) -> Extent? {
   if extent.start <= offset { extent } else { none }
 }
 
+// The object that a pointer to this offset points to. Where one object ends and the next begins,
+// it's the next, since the baker leaves a gap after any whose end is pointed to.
+fn ObjectFinder.target_at(self, offset: Offset) -> Extent? {
+  @extent_at(offset) else @extent_at(offset - 1)
+}
+
 fn damaged(image: Image, index: Size, mismatch: Mismatch) -> DamagedObject {
   require index < image.symbols.size
 
@@ -138,10 +144,10 @@ fn bytes_of(loader: Loader, index: Size) -> List<u8> {
   bytes
 }
 
-spec fn are_inside_targets(pointers: [Pointer], image: Image) -> Bool {
+spec fn are_within_targets(pointers: [Pointer], image: Image) -> Bool {
   every pointer in pointers {
     pointer.target < image.symbols.size
-      and pointer.target_offset < image.symbols[pointer.target].size
+      and pointer.target_offset <= image.symbols[pointer.target].size
   }
 }
 
@@ -163,8 +169,8 @@ fn add_pointers(
 
   proved require has_used_object(loader, index) and finder.is_for(loader.image)
   proved require number < loader.pages.size and loader.image.is_on_page(index, number)
-  proved require are_inside_targets(pointers, loader.image)
-  claim are_inside_targets(pointers, loader.image)
+  proved require are_within_targets(pointers, loader.image)
+  claim are_within_targets(pointers, loader.image)
   claim every graph: Graph {
     if holds(loader.image, graph)
         and are_pointers_before(old pointers, graph.objects[index], page_start) {
@@ -187,7 +193,7 @@ fn add_pointers(
   }
 
   for i in skipped..fixups.size {
-    invariant are_inside_targets(pointers, loader.image)
+    invariant are_within_targets(pointers, loader.image)
     invariant every graph: Graph {
       if holds(loader.image, graph)
           and are_pointers_before(old pointers, graph.objects[index], page_start) {
@@ -203,7 +209,7 @@ fn add_pointers(
     if at >= start + symbol.size { break }
     if at < start { fail damaged(loader.image, index, :misplaced_pointer) }
     target = Int(chain.word_at(page, fixups[i].slot) - loader.base)
-    extent = finder.extent_at(target) else fail damaged(loader.image, index, :stray_pointer)
+    extent = finder.target_at(target) else fail damaged(loader.image, index, :stray_pointer)
     pointers.push(Pointer {
       offset: at - start,
       target: extent.index,
@@ -217,7 +223,7 @@ fn pointers_of(loader: Loader, finder: ObjectFinder, index: Size) -> List<Pointe
 
   proved require has_used_object(loader, index) and finder.is_for(loader.image)
   claim if succeeds {
-    are_inside_targets(result, loader.image) and pointers_fit(result, symbol.size, symbol.alignment)
+    are_within_targets(result, loader.image) and pointers_fit(result, symbol.size, symbol.alignment)
   }
 
   claim every graph: Graph {
@@ -227,7 +233,7 @@ fn pointers_of(loader: Loader, finder: ObjectFinder, index: Size) -> List<Pointe
   var pointers = List<Pointer>()
   (first, last) = loader.image.pages_of(index)
   for number in first..last + 1 {
-    invariant are_inside_targets(pointers, loader.image)
+    invariant are_within_targets(pointers, loader.image)
     invariant every graph: Graph {
       if holds(loader.image, graph) {
         are_pointers_before(
@@ -272,7 +278,7 @@ fn read_object(edit loader: Loader, finder: ObjectFinder, index: Size) -> Object
   claim only_reads(old loader, loader)
   claim if succeeds {
     result.bytes.size == loader.image.symbols[index].size
-      and are_inside_targets(result.pointers, loader.image)
+      and are_within_targets(result.pointers, loader.image)
   }
 
   claim if succeeds {
@@ -337,7 +343,7 @@ pub fn read_graph(edit loader: Loader) -> Graph {
     invariant only_reads(old loader, loader) and objects.size == index
     invariant every i, object in objects {
       object.bytes.size == loader.image.symbols[i].size
-        and are_inside_targets(object.pointers, loader.image)
+        and are_within_targets(object.pointers, loader.image)
     }
 
     invariant every graph: Graph {

@@ -138,3 +138,37 @@ test "a directory that disagrees with the chains is refused" {
     each((64, 7, 8), (64, 8, 4), (68, 12, 4)),
   ]) fails DamagedObject { mismatch: :misplaced_pointer, .. }
 }
+
+// Reads back a pointer to this offset, in an image with objects at 0..3 and 3..5, and then padding.
+fn target_of_link(offset: u8) -> (Int, Int)? {
+  var objects = List<Sketch>()
+  for field in [Field.filler(3, 1), Field.filler(2, 1), Field.pointer(0, 0)] {
+    objects.push(Sketch { is_writable: false, alignment_bits: 0, fields: [field] })
+  }
+
+  baked = baker.bake(graph_of(objects), 64)
+  var bytes = copy baked.bytes
+  bytes[64] = offset
+  forged = Image { ..baked, bytes }
+  var loader = Loader(forged, 64)
+  found = read_graph(edit loader) catch DamagedObject { mismatch: :stray_pointer, .. } {
+    return none
+  }
+
+  pointer = found.objects[2].pointers[0]
+  (pointer.target, pointer.target_offset)
+}
+
+test target_of_link {
+  2  => (0, 2)
+  3  => (1, 0)
+  5  => (1, 2)
+  6  => none
+  63 => none
+  72 => (2, 8)
+  73 => none
+}
+
+test "a pointer that's stored just past an object's end isn't in that object" {
+  expect read_with_directory([(0, 64, 1)]) fails OrphanPointer { number: 1 }
+}
