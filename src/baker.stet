@@ -4,7 +4,7 @@ import ./chain { Fixup, are_in_order, differ_only_at, is_chain }
 import ./graph { Graph, Object, Usage }
 import ./image { Image, Symbol }
 import ./image_file { has_valid_tables }
-import ./layout { Group, Layout, Shape, Tier }
+import ./layout { Group, Layout, Room, Shape, Tier }
 import ./rules {
   chains_hold_pointers, has_contents, holds, is_in_fixup, keeps_data, is_listed,
   lists_every_pointer, lists_only_pointers, is_placement, keeps_constants_apart, puts_used_first,
@@ -54,13 +54,27 @@ fn place_objects(graph: Graph, usage: Usage, page_size: PageSize) -> Layout {
   claim if succeeds { keeps_constants_apart(graph, result.offsets, page_size) }
   claim if succeeds { is_packed(graph, usage, result.offsets, page_size) }
 
-  shapes = List.filled_by(graph.objects.size, i => shape_of(graph.objects[i], i, usage))
+  rooms = rooms_of(graph)
+  shapes = List.filled_by(graph.objects.size, i => shape_of(graph.objects[i], i, rooms[i], usage))
   placed = layout.place(shapes, page_size)
 
   // These offsets are what shows that the graph fits.
   prove is_placement(graph, placed.offsets, 1 << 32)
     and keeps_groups(graph, usage, placed.offsets, page_size)
   placed
+}
+
+// An end pointer's target takes a spare byte after its own. Otherwise the pointer could be the next
+// object's address too, or be past the image, where a loader refuses it.
+fn rooms_of(graph: Graph) -> List<Room> {
+  var rooms = graph.objects.map(object => Room(object.bytes.size))
+  for object in graph.objects {
+    for pointer in object.pointers {
+      rooms[pointer.target] = max(rooms[pointer.target], pointer.target_offset + 1)
+    }
+  }
+
+  rooms
 }
 
 table group_of(has_pointers: Bool, is_writable: Bool) -> Group {
@@ -75,10 +89,10 @@ table tier_of(group: Group, is_used: Bool, is_written: Bool) -> Tier {
   _         | true  | _     => :first
 }
 
-fn shape_of(object: Object, index: Size, usage: Usage) -> Shape {
+fn shape_of(object: Object, index: Size, room: Room, usage: Usage) -> Shape {
   group = group_of(not object.pointers.is_empty(), object.is_writable)
   tier = tier_of(group, usage.used.has(index), usage.written.has(index))
-  Shape { group, tier, size: object.bytes.size, alignment: object.alignment }
+  Shape { group, tier, size: room, alignment: object.alignment }
 }
 
 fn symbol_of(object: Object, offset: Offset) -> Symbol {

@@ -1,6 +1,6 @@
 import ./loader { Loader }
 import ./readback
-import ./samples { Pages, Sketch, graph_of }
+import ./samples { Field, Pages, Sketch, graph_of }
 
 test "an object that spans pages has a chain in each page that has its pointers" {
   menu = Sketch {
@@ -45,6 +45,26 @@ test "an object can be aligned to a page, and no further" {
   expect bake(Graph { objects: [icon] }, 64) fails AlignedBeyondPage { name: "icon" }
 }
 
+// The offsets and the image's size, for constants of these sizes and then an object with pointers.
+fn layout_with(sizes: [u8], pointers: [Field]) -> (List<Int>, Int) {
+  objects = sizes.map(size => List.filled(1, Field.filler(size, 1))) + [copy pointers]
+  sketches = objects.map(fields => Sketch { is_writable: false, alignment_bits: 0, fields })
+  baked = bake(graph_of(sketches), 64)
+  (baked.symbols.map(symbol => Int(symbol.offset)), baked.bytes.size)
+}
+
+test "only an end pointer's target gets a spare byte, and just one" {
+  expect layout_with([6, 2, 1], [:pointer(0, 5)]) == ([0, 6, 8, 64], 128)
+  expect layout_with([6, 2, 1], [:end_pointer(0), :end_pointer(0)]) == ([0, 7, 9, 64], 128)
+}
+
+test "a spare byte takes another page if its group or its image would end there" {
+  expect layout_with([63], [:end_pointer(0)]) == ([0, 64], 128)
+  expect layout_with([64], [:end_pointer(0)]) == ([0, 128], 192)
+  expect layout_with([], [:end_pointer(0), :filler(55, 1)]) == ([0], 64)
+  expect layout_with([], [:end_pointer(0), :filler(56, 1)]) == ([0], 128)
+}
+
 type Use = written | only_read | unused
 
 test "objects are where a plain model puts them for any usage, and come back" (
@@ -62,12 +82,16 @@ test "objects are where a plain model puts them for any usage, and come back" (
   }
 
   baked = bake(source, pages.size, usage)
+  pointers = source.objects.flat_map(object => object.pointers)
   var end = 0, last_group = 0
   for (group, _, i) in keys.sorted() {
     offset =
       end.round_up(if group == last_group { source.objects[i].alignment } else { pages.size })
     expect baked.symbols[i].offset == offset
-    end = offset + source.objects[i].bytes.size
+    size = source.objects[i].bytes.size
+    has_spare_byte = pointers.any(pointer => pointer.target == i and pointer.target_offset == size)
+    end = offset + size + Int(has_spare_byte)
+    if has_spare_byte { expect baked.bytes[end - 1] == 0 }
     last_group = group
   }
 

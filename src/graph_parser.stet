@@ -22,7 +22,7 @@ pub table Problem      | message: Str {
   bad_text             | `expected text in double quotes, whose only escapes are \", \\ and \n`
   bad_null             | "null takes no value"
   unknown_target       | "no object has the name that this points to"
-  outside_target       | "this points past its target's last byte"
+  outside_target       | "this points past its target's end"
   too_large            | "the objects don't fit in an image of 4 GiB"
 }
 
@@ -237,12 +237,12 @@ fn resolve(take drafts: Map<Str, Draft>) -> Graph {
   Graph { objects }
 }
 
-// Whether there's a pointer in the place of each reference, and each one is inside its target.
+// Whether there's a pointer in the place of each reference, and none is past its target's end.
 spec fn are_resolved(pointers: [Pointer], draft: Draft, drafts: Map<Str, Draft>) -> Bool {
   pointers.size == draft.references.size and every i, pointer in pointers {
     pointer.offset == draft.references[i].offset
       and pointer.target < drafts.size
-      and pointer.target_offset < drafts.entry_list()[pointer.target].value.bytes.size
+      and pointer.target_offset <= drafts.entry_list()[pointer.target].value.bytes.size
   }
 }
 
@@ -275,7 +275,7 @@ fn look_up(drafts: Map<Str, Draft>, reference: Reference) -> Pointer {
   line_number = reference.line_number
   target = drafts.position(reference.target)
     else fail Mistake { line_number, problem: :unknown_target }
-  if reference.target_offset >= u64(drafts.value_at(target).bytes.size) {
+  if reference.target_offset > u64(drafts.value_at(target).bytes.size) {
     fail Mistake { line_number, problem: :outside_target }
   }
 

@@ -61,7 +61,10 @@ test mistake_in {
   "readonly a\nptr a+"                   => (2, :bad_number)
   "readonly a\nptr b"                    => (2, :unknown_target)
   "readonly a\nptr a+7"                  => none
-  "readonly a\nptr a+8"                  => (2, :outside_target)
+  "readonly a\nptr a+8"                  => none
+  "readonly a\nptr a+9"                  => (2, :outside_target)
+  "readonly a\nptr a+10\ntext \"x\""     => none
+  "readonly a\nptr a+11\ntext \"x\""     => (2, :outside_target)
   "readonly a\nptr a+0xffffffffffffffff" => (2, :outside_target)
   "readonly a\nu8 1\nzeros 0x100000000"  => (3, :too_large)
   "readonly a\nzeros 0xffffffffffffffff" => (2, :too_large)

@@ -2,7 +2,7 @@
 
 must not panic
 
-import ./units { Alignment, ImageSize, ObjectSize, Offset, PageSize, max_image_size }
+import ./units { Alignment, ImageSize, Offset, PageSize, max_image_size }
 
 // The groups, in the order in which an image has them. Each begins on a new page.
 pub type Group =
@@ -13,7 +13,10 @@ pub type Group =
 // The parts of a group, in order. Unlike groups, they can share a page.
 pub type Tier = first | second | last
 
-pub data Shape { group: Group, tier: Tier, size: ObjectSize, alignment: Alignment }
+// The bytes that an object takes in an image, which may be one more than it has.
+pub type Room = Int where 1 <= it <= max_image_size + 1
+
+pub data Shape { group: Group, tier: Tier, size: Room, alignment: Alignment }
 
 pub data Layout { offsets: List<Offset>, size: ImageSize }
 

@@ -1,4 +1,4 @@
-fn shape_of(group: Group, size: ObjectSize, alignment: Alignment = 1) -> Shape {
+fn shape_of(group: Group, size: Room, alignment: Alignment = 1) -> Shape {
   Shape { group, tier: :last, size, alignment }
 }
 
@@ -22,6 +22,7 @@ test "an image may have exactly the largest size" {
   half = shape_of(:constant, 1 << 31)
   expect place([half, half], 4096).size == 1 << 32
   expect place([half, half, shape_of(:variable, 1)], 4096) fails TooLarge {}
+  expect place([shape_of(:constant, (1 << 32) + 1)], 64) fails TooLarge {}
 
   // These would fit, but for the padding between the groups.
   expect place([shape_of(:constant, (1 << 32) - 1), shape_of(:variable, 1)], 64) fails TooLarge {}

@@ -12,7 +12,13 @@ pub table Pages | size: PageSize {
   largest       | 65536
 }
 
-pub type Field = filler(count: u8, first_byte: u8) | pointer(target: u8, target_offset: u16)
+pub type Field =
+  | filler(count: u8, first_byte: u8)
+  | pointer(target: u8, target_offset: u16)
+  | end_pointer(target: u8)
+
+// This stands for a target's size, until that's known. No `pointer` field has such an offset.
+const at_end = 1 << 16
 
 pub type AlignmentBits = Int where 0 <= it <= 6
 
@@ -25,11 +31,9 @@ pub fn graph_of(sketches: [Sketch]) -> Graph {
     ..object,
     pointers: object.pointers.map(pointer => {
       target = pointer.target % sizes.size
-      Pointer {
-        offset: pointer.offset,
-        target,
-        target_offset: pointer.target_offset % sizes[target],
-      }
+      drawn = pointer.target_offset
+      target_offset = if drawn == at_end { sizes[target] } else { drawn % sizes[target] }
+      Pointer { offset: pointer.offset, target, target_offset }
     }),
   })
 
@@ -41,7 +45,11 @@ pub fn sparse_graph_of(seed: u32) -> Graph {
   var rng = random.new(seed), sketches = List<Sketch>()
   for _ in 0..1 + rng.below(40) {
     var fields: List<Field> = [:filler(u8(rng.below(150)), 1)]
-    for _ in 0..rng.below(4) { fields.push(:pointer(u8(rng.below(256)), 0)) }
+    for _ in 0..rng.below(4) {
+      target = u8(rng.below(256))
+      fields.push(if rng.chance(0.25) { :end_pointer(target) } else { :pointer(target, 0) })
+    }
+
     sketches.push(Sketch { is_writable: rng.chance(0.5), alignment_bits: rng.below(7), fields })
   }
 
@@ -51,14 +59,14 @@ pub fn sparse_graph_of(seed: u32) -> Graph {
 fn object_of(name: Str, sketch: Sketch) -> Object {
   var bytes = List<u8>(), pointers = List<Pointer>()
   for field in sketch.fields {
+    offset = bytes.size.round_up(8)
     match field {
       :filler(count, first_byte) => for i in 0..Int(count) { bytes.push(u8.wrap(first_byte + i)) }
-      :pointer(target, target_offset) => {
-        offset = bytes.size.round_up(8)
-        pointers.push(Pointer { offset, target, target_offset })
-        bytes.grow_to(offset + 8, 0)
-      }
+      :pointer(target, target_offset) => pointers.push(Pointer { offset, target, target_offset })
+      :end_pointer(target) => pointers.push(Pointer { offset, target, target_offset: at_end })
     }
+
+    if field is not :filler(_, _) { bytes.grow_to(offset + 8, 0) }
   }
 
   if bytes.is_empty() { bytes.push(0xaa) }
