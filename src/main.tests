@@ -1,5 +1,7 @@
 // These tests run the real main on a simulated machine.
 
+import codec
+import sha256
 import server/scenarios {
   CommandResult, check_all_or_nothing, read_file, read_file_bytes, run_command, write_file,
 }
@@ -563,4 +565,155 @@ test "bake reports the graph's mistakes, then the files' in order, then the step
     expect read_file("out") == "read title\n"
     expect read_file_bytes("new.img") is none
   })
+}
+
+const tables = """
+  readonly channels
+    ptr numbers
+    ptr numbers+6
+  writable limit
+    ptr buffer+0x14
+  readonly numbers
+    u16 1 2 3
+  readonly logo align 64
+    zeros 70
+  writable buffer
+    zeros 20
+  """
+
+test "end pointers are fixed, counted, traced, walked and dumped" with scenarios {
+  with_tool(() => {
+    write_file("tv.graph", tables)
+    expect run_command("bake tv.graph -o tv.img --page-size 64")
+      == prints("5 objects in 5 pages of 64 bytes, 1 with pointers")
+    expect run_command("load tv.img --base 0x1000 --walk channels --walk limit --trace")
+      == prints("""
+        page 3 at 0x10c0 is private
+          0x10c0 -> 0x1000
+          0x10c8 -> 0x1006
+          0x10d0 -> 0x1114
+        page 0 at 0x1000 is shared
+        page 4 at 0x1100 is shared
+        base            0x1000
+        private pages   1 of 5 (1 fixed up, 0 only written)
+        shared pages    4 (2 read, 2 unused)
+        pointers fixed  3
+        """)
+    expect run_command("load tv.img --base 0x7f0000000000 --dump") == prints("""
+      readonly channels align 8
+        ptr numbers
+        ptr numbers+6
+      writable limit align 8
+        ptr buffer+20
+      readonly numbers align 2
+        hex 010002000300
+      readonly logo align 64
+        zeros 70
+      writable buffer align 1
+        zeros 20
+      """)
+  })
+}
+
+test "a startup follows an end pointer" with scenarios {
+  with_tool(() => {
+    write_file("tv.graph", tables)
+    write_file("boot.steps", "walk limit 1\n")
+    expect run_command("bake tv.graph -o tv.img --page-size 64 --startup boot.steps") == prints("""
+      5 objects in 5 pages of 64 bytes, 1 with pointers
+      startup uses 2 objects in 2 pages, 1 private
+      """)
+  })
+}
+
+test "a pointer can mark the end of a text, or of its own object" with scenarios {
+  with_tool(() => {
+    write_file(
+      "ring.graph",
+      """
+        readonly title
+          text "Menu"
+        writable ring
+          ptr ring+27
+          ptr ring+26
+          ptr title+5
+          u8 1 2 3
+        """,
+    )
+    expect run_command("bake ring.graph -o ring.img")
+      == prints("2 objects in 2 pages of 4096 bytes, 1 with pointers")
+    expect run_command("load ring.img --base 0x40000000 --walk ring --trace --dump") == prints("""
+      page 1 at 0x40001000 is private
+        0x40001000 -> 0x4000101b
+        0x40001008 -> 0x4000101a
+        0x40001010 -> 0x40000005
+      page 0 at 0x40000000 is shared
+      readonly title align 1
+        text "Menu"
+      writable ring align 8
+        ptr ring+27
+        ptr ring+26
+        ptr title+5
+        hex 010203
+      """)
+  })
+}
+
+test "a pointer past its target's end is refused" with scenarios {
+  with_tool(() => {
+    write_file(
+      "far.graph",
+      "readonly channels\n  ptr numbers+6\n  ptr numbers+7\nreadonly numbers\n  u16 1 2 3\n",
+    )
+    expect run_command("bake far.graph -o far.img")
+      == refuses("line 3: this points past its target's end")
+    expect read_file_bytes("far.img") is none
+  })
+}
+
+test "an end on a page's edge leads to no other page, and fits at the highest base" with scenarios {
+  with_tool(() => {
+    dump = """
+      readonly ends align 8
+        ptr font+64
+        ptr guide+64
+      readonly font align 1
+        zeros 64
+      writable guide align 1
+        zeros 64
+      """
+    write_file("edge.graph", dump)
+    expect run_command("bake edge.graph -o edge.img --page-size 64")
+      == prints("3 objects in 5 pages of 64 bytes, 1 with pointers")
+    expect run_command("load edge.img --base 0xfffffffffffffec0 --walk ends --trace --dump")
+      == prints("""
+        page 2 at 0xffffffffffffff40 is private
+          0xffffffffffffff40 -> 0xffffffffffffff00
+          0xffffffffffffff48 -> 0xffffffffffffffc0
+        page 0 at 0xfffffffffffffec0 is shared
+        page 3 at 0xffffffffffffff80 is shared
+        {dump}
+        """)
+    expect run_command("load edge.img --base 0xffffffffffffff00")
+      == refuses("the image doesn't fit between the base and the end of the address space")
+  })
+}
+
+fn digest_of(name: Str) -> Text {
+  codec.hex(sha256.sha256(read_file_bytes(name) else panic("it was baked")))
+}
+
+// These digests are of images that were baked before there were end pointers.
+test "a graph without end pointers bakes into the same bytes as it always has" with scenarios {
+  if each(false, true) {
+    with_startup_image(() => {
+      expect digest_of("tv.img")
+        == "1e88a12353c5619016ff3cebf2047f420fe1e266fe670b9a7a36ed43f5c3b774"
+    })
+  } else {
+    with_image(() => {
+      expect digest_of("tv.img")
+        == "13ae96309386ddc4cd8330315c1bda55033c0859636751cc4da0602e55d84657"
+    })
+  }
 }
