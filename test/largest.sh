@@ -44,3 +44,27 @@ cat largest.graph >> expected
 "$PROGRAM" bake largest.graph -o largest.img --page-size 65536 > out
 "$PROGRAM" load largest.img --base 0xffffffff00000000 --walk menu --write row --trace --dump >> out
 diff expected out
+rm largest.img
+
+# This object has all 4 GiB, so a link's 32 bits can't hold its end.
+printf 'readonly table\n  ptr table+0x100000000\n  zeros 0xfffffff8\n' > end.graph
+code=0
+"$PROGRAM" bake end.graph -o largest.img 2> out || code=$?
+test "$code" = 1
+test ! -e largest.img
+
+# With one byte fewer, its end is the last address of all.
+printf 'readonly table\n  ptr table+0xffffffff\n  zeros 0xfffffff7\n' > end.graph
+"$PROGRAM" bake end.graph -o largest.img --page-size 65536 >> out
+"$PROGRAM" load largest.img --base 0xffffffff00000000 --page 0 --trace >> out
+
+diff - out <<'END'
+objimage: the objects and their padding don't fit in an image of 4 GiB
+1 object in 65,536 pages of 65536 bytes, 1 with pointers
+page 0 at 0xffffffff00000000 is private
+  0xffffffff00000000 -> 0xffffffffffffffff
+base            0xffffffff00000000
+private pages   1 of 65536 (1 fixed up, 0 only written)
+shared pages    65535 (0 read, 65535 unused)
+pointers fixed  1
+END
