@@ -8,7 +8,7 @@ import ./layout { Group, Layout, Room, Shape, Tier }
 import ./rules {
   chains_hold_pointers, has_contents, holds, is_in_fixup, keeps_data, is_listed,
   lists_every_pointer, lists_only_pointers, is_placement, keeps_constants_apart, puts_used_first,
-  fits, keeps_groups, is_packed, is_well_formed,
+  fits, keeps_groups, is_packed, is_well_formed, marks_end, room_of,
 }
 import ./units { Offset, PageSize, Slot, pointer_size }
 
@@ -67,14 +67,33 @@ fn place_objects(graph: Graph, usage: Usage, page_size: PageSize) -> Layout {
 // An end pointer's target takes a spare byte after its own. Otherwise the pointer could be the next
 // object's address too, or be past the image, where a loader refuses it.
 fn rooms_of(graph: Graph) -> List<Room> {
+  claim result.size == graph.objects.size and every i, room in result { room == room_of(graph, i) }
+
   var rooms = graph.objects.map(object => Room(object.bytes.size))
-  for object in graph.objects {
-    for pointer in object.pointers {
+  for count, object in graph.objects {
+    invariant are_rooms_up_to(rooms, graph, count, 0)
+
+    for k, pointer in object.pointers {
+      invariant are_rooms_up_to(rooms, graph, count, k)
+
       rooms[pointer.target] = max(rooms[pointer.target], pointer.target_offset + 1)
     }
   }
 
   rooms
+}
+
+// Whether the rooms allow for just the pointers that come before pointer k of object `count`.
+spec fn are_rooms_up_to(rooms: [Room], graph: Graph, count: Int, k: Int) -> Bool {
+  rooms.size == graph.objects.size and every i, room in rooms {
+    is_marked = any j, object in graph.objects {
+      any n, pointer in object.pointers {
+        (j < count or (j == count and n < k)) and marks_end(graph, pointer, i)
+      }
+    }
+
+    room == graph.objects[i].bytes.size + if is_marked { 1 } else { 0 }
+  }
 }
 
 table group_of(has_pointers: Bool, is_writable: Bool) -> Group {
@@ -174,6 +193,7 @@ fn fixups_by_page(graph: Graph, placed: Layout, page_size: PageSize) -> List<Lis
       at = placed.offsets[i] + pointer.offset
       target = placed.offsets[pointer.target] + pointer.target_offset
       pages[at / page_size].push(Fixup { slot: at % page_size / pointer_size, target })
+      prove is_listed(pages, page_size, placed.offsets, i, pointer)
       spec done = at + 8
     }
   }

@@ -11,7 +11,7 @@ import ./reach {
   Depth, Reach, are_targets_of, covers, is_settled, is_spread, is_within, pass_on, queue_targets,
   room_to_grow, unlimited, unreached, widen,
 }
-import ./rules { has_blank_pointers, holds, is_in_pointer }
+import ./rules { has_blank_pointers, holds, is_in_pointer, points_to }
 import ./units { ImageSize, Offset, pointer_size }
 
 // The ways in which an image's directory can disagree with itself, or with the chains.
@@ -102,6 +102,14 @@ fn ObjectFinder.extent_at(self, offset: Int) -> Extent? {
 // The object that a pointer to this offset points to. Where one object ends and the next begins,
 // it's the next, since the baker leaves a gap after any whose end is pointed to.
 fn ObjectFinder.target_at(self, offset: Offset) -> Extent? {
+  claim every image: Image {
+    if @is_for(image) {
+      every index in 0..image.symbols.size {
+        if points_to(image, offset, index) { result is some(found) and found.index == index }
+      }
+    }
+  }
+
   @extent_at(offset) else @extent_at(offset - 1)
 }
 
@@ -187,9 +195,13 @@ fn add_pointers(
   fixups = loader.fixups(number)
   skipped = fixups.partition_point(other => (other.slot + 1) * pointer_size <= start)
   prove every graph: Graph {
-    if holds(loader.image, graph) { rules.matches_fixups(loader, graph, index, number) }
+    if holds(loader.image, graph) {
+      rules.matches_fixups(loader, graph, index, number)
+        and rules.has_clear_targets(loader.image, graph.objects[index])
+    }
   } by {
     rules.fixups_are_pointers(loader, graph, index, number)
+    rules.targets_are_clear(loader.image, graph, index)
   }
 
   for i in skipped..fixups.size {

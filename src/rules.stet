@@ -14,14 +14,29 @@ pub spec fn is_constant(object: Object) -> Bool {
   not object.is_writable and object.pointers.is_empty()
 }
 
-// Whether each object is aligned, inside an image of this size, and clear of the others.
+// Whether any pointer marks the end of object i.
+pub spec fn is_end_marked(graph: Graph, i: Int) -> Bool {
+  any object in graph.objects {
+    any pointer in object.pointers { marks_end(graph, pointer, i) }
+  }
+}
+
+pub spec fn marks_end(graph: Graph, pointer: Pointer, i: Int) -> Bool {
+  pointer.target == i and pointer.target_offset == graph.objects[i].bytes.size
+}
+
+// The bytes that object i takes in an image: its own, and a spare one if its end is marked.
+pub spec fn room_of(graph: Graph, i: Int) -> Int {
+  graph.objects[i].bytes.size + if is_end_marked(graph, i) { 1 } else { 0 }
+}
+
+// Whether each object is aligned, and its room is in an image of this size and clear of the others.
 pub spec fn is_placement(graph: Graph, offsets: [Offset], size: Int) -> Bool {
   offsets.size == graph.objects.size and every i, object in graph.objects {
     offsets[i] % object.alignment == 0
-      and offsets[i] + object.bytes.size <= size
+      and offsets[i] + room_of(graph, i) <= size
       and every j in 0..i {
-        offsets[j] + graph.objects[j].bytes.size <= offsets[i]
-          or offsets[i] + object.bytes.size <= offsets[j]
+        offsets[j] + room_of(graph, j) <= offsets[i] or offsets[i] + room_of(graph, i) <= offsets[j]
       }
   }
 }
@@ -76,11 +91,11 @@ pub spec fn keeps_groups(
   every i, object in graph.objects {
     every j, other in graph.objects {
       if rank_of(object) < rank_of(other) {
-        ends_on_earlier_page(offsets[i], object.bytes.size, offsets[j], page_size)
+        ends_on_earlier_page(offsets[i], room_of(graph, i), offsets[j], page_size)
       } else {
         rank_of(object) > rank_of(other)
           or not comes_before(graph, usage, i, j)
-          or offsets[i] + object.bytes.size <= offsets[j]
+          or offsets[i] + room_of(graph, i) <= offsets[j]
       }
     }
   }
@@ -245,6 +260,26 @@ pub proof fn chains_are_where_pointers_are(image: Image, graph: Graph) {
   }
 }
 
+// Whether the offset is in object i, or is at its end and in no other.
+pub spec fn points_to(image: Image, offset: Int, i: Int) -> Bool {
+  symbol = image.symbols[i]
+  symbol.offset <= offset < symbol.offset + symbol.size
+    or (offset == symbol.offset + symbol.size
+      and every other in image.symbols { not other.offset <= offset < other.offset + other.size })
+}
+
+// Whether the address alone tells what each of this object's pointers points to.
+pub spec fn has_clear_targets(image: Image, object: Object) -> Bool {
+  every pointer in object.pointers {
+    points_to(image, image.symbols[pointer.target].offset + pointer.target_offset, pointer.target)
+  }
+}
+
+pub proof fn targets_are_clear(image: Image, graph: Graph, i: Size) {
+  require holds(image, graph) and i < graph.objects.size
+  claim has_clear_targets(image, graph.objects[i])
+}
+
 // All that the claims about decoding, loading, the steps and reading back ask of an image.
 pub spec fn is_baked_from(image: Image, graph: Graph) -> Bool {
   is_well_formed(graph)
@@ -260,8 +295,8 @@ pub proof fn image_survives_its_file(text: [u8], page_size: PageSize, usage: Usa
   }
 }
 
-// A Loader can have any permitted base and any history, so these two cover every order of touches.
-// In both, `at` is an offset in the image that belongs to object i.
+// A Loader can have any permitted base and any history, so these three cover every order of
+// touches. In each, `at` is an offset in the image that belongs to object i.
 pub proof fn pointers_reach_their_targets(
   loader: Loader,
   graph: Graph,
@@ -280,6 +315,32 @@ pub proof fn pointers_reach_their_targets(
     == loader.base + offsets[pointer.target] + pointer.target_offset
 
   used_page_is_fixed(loader, at / page_size)
+}
+
+pub proof fn end_pointers_mark_ends(
+  loader: Loader,
+  graph: Graph,
+  i: Size,
+  pointer: Pointer,
+  at: Offset,
+) {
+  spec image = loader.image
+  spec target = image.symbols[pointer.target]
+  spec address = word_at(loader.contents(at / image.page_size), at % image.page_size / 8)
+
+  require holds(image, graph) and i < graph.objects.size
+  require graph.objects[i].pointers.has(pointer) and at == image.offsets()[i] + pointer.offset
+  require marks_end(graph, pointer, pointer.target) and loader.has_used(at / image.page_size)
+
+  claim address == loader.base + target.offset + target.size
+
+  // It can't be taken for a pointer to anything else, in the image or beyond it.
+  claim address < loader.base + image.bytes.size
+  claim every symbol in image.symbols {
+    not symbol.offset <= address - loader.base < symbol.offset + symbol.size
+  }
+
+  pointers_reach_their_targets(loader, graph, i, pointer, at)
 }
 
 pub proof fn data_is_unchanged(loader: Loader, graph: Graph, i: Size, k: Size, at: Offset) {
