@@ -71,8 +71,6 @@ fn rooms_of(graph: Graph) -> List<Room> {
 
   var rooms = graph.objects.map(object => Room(object.bytes.size))
   for count, object in graph.objects {
-    invariant are_rooms_up_to(rooms, graph, count, 0)
-
     for k, pointer in object.pointers {
       invariant are_rooms_up_to(rooms, graph, count, k)
 
