@@ -42,7 +42,7 @@ A graph without objects is refused, so a generator that prints nothing can't rep
 
 | Field | What it holds |
 |-|-|
-| `ptr NAME`, `ptr NAME+8` | A pointer to an object, or into it. The object may be declared later |
+| `ptr NAME`, `ptr NAME+8` | A pointer to an object, into it, or to its end. The object may be declared later |
 | `null` | A null pointer, which needs no fixing |
 | `u8 1 2 0xff`, `u16`, `u32`, `u64` | Unsigned little-endian numbers |
 | `text "Settings"` | UTF-8 and a zero byte. The escapes are `\"`, `\\` and `\n` |
@@ -50,6 +50,10 @@ A graph without objects is refused, so a generator that prints nothing can't rep
 | `zeros 100` | That many zero bytes |
 
 Pointers have 8 bytes. They and numbers are aligned to their size, as in a C struct.
+
+In `ptr NAME+N`, N can be at most NAME's size, which includes any text's zero byte. If it's equal,
+that's an end pointer, such as `ptr table+6` for a table of 6 bytes. It's a pointer to NAME like any
+other, so a walk follows it there.
 
 ## Baking for a startup
 `bake --startup FILE` puts the objects that a step file uses together, so that they take few pages.
@@ -78,6 +82,10 @@ Its objects are in three groups, and each group begins on a new page:
 In each group, the objects that the startup uses come first, and in the third, those that it writes
 come before those that it only reads. Otherwise objects keep their declared order.
 
+An end pointer's target is followed by one spare byte, so that its end is inside the image and isn't
+another object's address. If that object is its group's last and ends on a page's edge, the byte
+takes a page of its own, which stays shared.
+
 [src/chain.stet](src/chain.stet) describes a stored pointer, and
 [src/image_file.stet](src/image_file.stet) the file. Targets have 32 bits, so the pages can take up
 to 4 GiB. The file's structure is checked, but there's no checksum, so a flipped bit can give a
@@ -100,15 +108,15 @@ These hold for every graph that the parser returns, at every page size. The main
 **Baking and the file**
 - `bake` always refuses a graph without objects, and doesn't try to save it.
 - The baker only refuses a graph if an object is aligned to more than a page, or there's no way to
-  fit its three groups, each in its order for the startup, into 4 GiB.
+  fit its three groups, each in its order for the startup and with its spare bytes, into 4 GiB.
 - What `bake` saves is the file of an image of the parsed graph, and decoding that file gives the
   same image. Its directory has each object's name, size, alignment and writable flag.
 - A `bake` that fails has completed no save and printed no summary. Nothing but that save changes a
   file.
 - A read-only object without pointers shares no page with an object that's writable or has pointers.
   Objects are aligned, and don't overlap.
-- The objects are in the three groups, and each is at the lowest offset that its group, its order
-  and its alignment allow.
+- The objects are in the three groups, and each is at the lowest offset that its group, its order,
+  its alignment and the spare bytes allow. Only an end pointer's target has one.
 
 **A startup,** once its files are parsed into steps
 - Its steps are refused exactly if one names a missing object, or writes a read-only one.
@@ -122,6 +130,8 @@ These hold for every graph that the parser returns, at every page size. The main
 - Each pointer in a page that has been used holds its target's address, and the objects' other bytes
   there are as they were baked. Two loads at one base see the same bytes in a page that both have
   used, whatever their order.
+- An end pointer there holds exactly its object's address plus its size. That's inside the image,
+  and in no object.
 - Each pointer is fixed exactly once: the chains hold each of the graph's pointers once and nothing
   else, and reading or writing a page again doesn't change its bytes.
 - A load is refused only for a base that isn't permitted, or a step that names a missing object or
@@ -153,8 +163,9 @@ The proofs take Stet's libraries as given, and stop where the next list begins.
 - Which of several mistakes is reported, and that an image doesn't replace one of its inputs.
 - The text of a dump, a trace, the reports and the messages, and the counts that `bake` prints, apart
   from working out a startup's pages.
-- That an image has no spare pages at its end, the order of the pages within one step, and how long
-  steps take.
+- That an image has no needless pages at its end, the order of the pages within one step, and how
+  long steps take.
+- That a graph without end pointers bakes into the very bytes that earlier versions gave.
 - The command line, including that its steps are parsed in order, and that `load` passes its file to
   the proved functions and prints their results.
 - That the disk gets and returns the file's bytes, and that a save that fails or is interrupted
@@ -164,7 +175,7 @@ The proofs take Stet's libraries as given, and stop where the next list begins.
 - Which damage is refused, and with which message, and that the dump of a damaged image leaves out
   none of its chains' pointers. The tests draw damaged and forged images, and damaged graphs.
 
-test/large.sh runs a million objects through the built program, and test/largest.sh an image of
+test/large.sh runs a million objects through the built program, and test/largest.sh images of
 4 GiB. That one is skipped unless 10 GiB of memory and 5 GiB of disk are free. test/streams.sh sends
 images, step files and empty graphs through real pipes. test/startup.sh bakes and replays files of
 100,000 steps.
