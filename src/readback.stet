@@ -221,6 +221,9 @@ fn add_pointers(
     if at >= start + symbol.size { break }
     if at < start { fail damaged(loader.image, index, :misplaced_pointer) }
     target = Int(chain.word_at(page, fixups[i].slot) - loader.base)
+
+    // The address leads back to the stored target. Saying so keeps the proof quick.
+    prove target == fixups[i].target
     extent = finder.target_at(target) else fail damaged(loader.image, index, :stray_pointer)
     pointers.push(Pointer {
       offset: at - start,
