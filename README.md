@@ -103,29 +103,31 @@ it's all private, and an endless input is read until memory runs out.
 ## What's proved
 These hold for every graph that the parser returns, at every page size. The main statements are in
 [src/rules.stet](src/rules.stet), and on `bake`, `usage_of`, `bake_counts_what_load_does`,
-`load_and_run` and `read_graph`.
+`load_and_run` and `read_graph`. A permitted base is a multiple of the page size, apart from 0, at
+which the whole image fits below 2^64.
 
 **Baking and the file**
 - `bake` always refuses a graph without objects, and doesn't try to save it.
-- The baker only refuses a graph if an object is aligned to more than a page, or there's no way to
-  fit its three groups, each in its order for the startup and with its spare bytes, into 4 GiB.
+- Laying a graph out fails only if an object is aligned to more than a page, or the three groups
+  can't fit in 4 GiB, in their order and with their spare bytes.
 - What `bake` saves is the file of an image of the parsed graph, and decoding that file gives the
   same image. Its directory has each object's name, size, alignment and writable flag.
-- A `bake` that fails has completed no save and printed no summary. Nothing but that save changes a
-  file.
+- Nothing but saving the image changes a file. A `bake` that's refused prints no summary, and either
+  never began that save, or failed in it. An error doesn't always mean that the old image is still
+  there: the new one is in place if the disk fails in its last sync, or printing then fails.
 - A read-only object without pointers shares no page with an object that's writable or has pointers.
   Objects are aligned, and don't overlap.
 - The objects are in the three groups, and each is at the lowest offset that its group, its order,
-  its alignment and the spare bytes allow. Only an end pointer's target has one.
+  its alignment and the spare bytes allow. Only an end pointer's target has a spare byte.
 
 **A startup,** once its files are parsed into steps
 - Its steps are refused exactly if one names a missing object, or writes a read-only one.
 - The saved image is laid out for exactly the objects that those steps use and write. Within a
   group, no unused object lies before a used one.
-- The pages and private pages that `bake` counts are those that `load` counts after the same steps,
-  at any permitted base.
+- The pages and private pages that `bake` counts are those that `load` counts after the same steps
+  on that image, at any permitted base.
 
-**Loading such an image,** baked for any startup or none, at any permitted base and after any steps
+**Loading a baked image,** made for any startup or none, at any permitted base and after any steps
 - Reading the objects back, as `--dump` does, succeeds and gives exactly the graph that was baked.
 - Each pointer in a page that has been used holds its target's address, and the objects' other bytes
   there are as they were baked. Two loads at one base see the same bytes in a page that both have
@@ -134,24 +136,24 @@ These hold for every graph that the parser returns, at every page size. The main
   and in no object.
 - Each pointer is fixed exactly once: the chains hold each of the graph's pointers once and nothing
   else, and reading or writing a page again doesn't change its bytes.
-- A load is refused only for a base that isn't permitted, or a step that names a missing object or
-  page, or writes a read-only object. Those are always refused.
-- The steps that the command line is parsed into run once each, in that order, until one is refused.
-  Those that a file is parsed into run at its place.
+- Once its files are read and parsed, a load is refused exactly if its base isn't permitted, or a
+  step names a missing object or page, or writes a read-only object.
+- The parsed steps run once each, in order, until one is refused. A file's steps run where its
+  `--steps` option stands.
 - The pages that are used are exactly those that the steps ask for. For a walk, they're the pages
   of the objects that the pointers lead to within its depth, whatever was read before.
 - A page is private exactly if it's used and has a pointer, or is written. Every page of a read-only
   object without pointers stays shared.
-- The report's numbers count exactly those pages, and the fix-ups made in them. The list that
-  `--trace` prints from has each used page once, and a page joins its end when it's first used.
-- A `load` with `--trace` that succeeds prints from that list once, as the steps left it. With
-  `--dump`, it does so before the graph.
+- The report's numbers count exactly those pages, and the fix-ups made in them.
+- The loader lists each page that the steps used once, in order of first use. A successful `--trace`
+  is printed from that list, before any dump.
 
 **For any input, however damaged**
 - Nothing makes the program panic. Running out of memory isn't covered, and a short graph such as
   `zeros 0xffffffff` can ask for gigabytes.
 - Parsing, decoding, following a chain and a walk always end.
-- The loader refuses no read or write of a page whose own chain is undamaged.
+- Once an image is open, a damaged chain in one page doesn't stop another page from being used.
+  Damage to the file's tables, such as where a chain starts, can stop the whole image from opening.
 
 The proofs take Stet's libraries as given, and stop where the next list begins.
 
