@@ -202,3 +202,8 @@ test "no line ending changes the graph, and only a lone carriage return is refus
 test "a byte-order mark at the start of a graph is skipped" {
   expect parse(concat([[0xef, 0xbb, 0xbf], television])) == parse(television)
 }
+
+test "a carriage return isn't taken for a blank" {
+  line = each("text \r\"Hi\"\n", "\rnull\n", " \r \n", "u8 1\r\r\n", "  u8 1\r")
+  expect mistake_in("readonly a\r\n{line}") == (2, :lone_carriage_return)
+}

@@ -51,3 +51,9 @@ test "a damaged file gives steps or a message that names it" (change: Edit) {
   answer = refusal_of(damaged("read a # first\r\nwalk b 0x12\nwrite c\n", change))
   expect answer == "accepted" or answer.starts_with(`"boot": `)
 }
+
+test "a carriage return isn't taken for a blank" {
+  line = each("\rread font\n", "\r\r\nread title\r\n", "read font\r")
+  expect refusal_of("read menu\r\n{line}")
+    == `"boot": line 2: a line has to end in LF or CR LF, and not in CR alone`
+}
