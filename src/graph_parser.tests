@@ -207,3 +207,44 @@ test "a carriage return isn't taken for a blank" {
   line = each("text \r\"Hi\"\n", "\rnull\n", " \r \n", "u8 1\r\r\n", "  u8 1\r")
   expect mistake_in("readonly a\r\n{line}") == (2, :lone_carriage_return)
 }
+
+// Lines of every kind, right and wrong. The second part is what's inside a text's quotes.
+const sample_lines: [(Str, Str?, Str)] = [
+  ("", none, ""),
+  (" \t", none, ""),
+  (` # a "comment" `, none, ""),
+  ("writable b align 8", none, ""),
+  ("  ptr a + 1 # its end", none, ""),
+  ("null", none, ""),
+  ("\tu16 1 0x2 ", none, ""),
+  ("hex 0a ff", none, ""),
+  ("zeros 3", none, ""),
+  ("u8 256", none, ""),
+  (`title "Hi"`, none, ""),
+  ("text", none, ""),
+  ("text Hi", none, ""),
+  (`text # "Hi"`, none, ""),
+  (`text "`, "", `"`),
+  (`  text  "`, " a # b ", `"  # a "comment" `),
+  (`text "`, `a\"b\\`, `" `),
+  (`text "`, `\q`, `" # no such escape`),
+  (`text "`, "a", `" "b"`),
+]
+
+test "a carriage return is refused anywhere but in quoted text or before a line feed" {
+  for (before, quoted, after) in sample_lines {
+    line = "{before}{quoted else ""}{after}"
+    for at in 0..=line.size {
+      for ending in ["", "\n", "\r\n"] {
+        found = mistake_in("readonly a\nu8 1\r\n{line[..at]}\r{line[at..]}{ending}")
+        if at == line.size and ending == "\n" {
+          expect found == mistake_in("readonly a\nu8 1\n{line}")
+        } else if quoted is some(inside) and before.size <= at <= before.size + inside.size {
+          expect found != (3, :lone_carriage_return)
+        } else {
+          expect found == (3, :lone_carriage_return)
+        }
+      }
+    }
+  }
+}

@@ -57,3 +57,27 @@ test "a carriage return isn't taken for a blank" {
   expect refusal_of("read menu\r\n{line}")
     == `"boot": line 2: a line has to end in LF or CR LF, and not in CR alone`
 }
+
+test "a carriage return is refused anywhere but before a line feed" {
+  for line in [
+    "",
+    " \t",
+    `# "a"`,
+    "read a",
+    " write a ",
+    "walk a 1 # near",
+    "walk a b",
+    `text "a"`,
+  ] {
+    for at in 0..=line.size {
+      for ending in ["", "\n", "\r\n"] {
+        found = refusal_of("read a\r\n{line[..at]}\r{line[at..]}{ending}")
+        if at == line.size and ending == "\n" {
+          expect found == refusal_of("read a\n{line}")
+        } else {
+          expect found == `"boot": line 2: a line has to end in LF or CR LF, and not in CR alone`
+        }
+      }
+    }
+  }
+}
