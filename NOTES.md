@@ -41,8 +41,10 @@ None.
 - An object can't be empty, since its address could be the next object's too.
 - An image has no checksum, since guarding its bytes is the job of the firmware that carries it.
 - There's no limit on memory, apart from an image's 4 GiB.
-- A graph's lines end in LF or CR LF. A carriage return inside a line is refused, unless it's in
-  quoted text. A byte-order mark at the start of the file is skipped.
+- The lines of a graph or a step file end in LF or CR LF, though the last needs no ending. Any other
+  carriage return is refused, unless it's in quoted text. That comes before the line's other
+  mistakes, apart from not being UTF-8. Text whose quote isn't closed runs to the end of its line.
+- A byte-order mark at the start of a graph or a step file is skipped.
 - A name is made of ASCII letters, digits, `_` and `.`, and no two objects have the same one.
 - An object can't be aligned to more than a page, since a base needn't be.
 - No padding is added to an object's end, so its size needn't be a multiple of its alignment.

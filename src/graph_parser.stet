@@ -61,17 +61,25 @@ pub fn parse(input: [u8]) -> Graph {
   claim terminates
   claim if succeeds { is_well_formed(result) }
 
-  text = input.strip_prefix(byte_order_mark) else input
+  var unread = input.strip_prefix(byte_order_mark) else input
   var parser = Parser {}, line_number = 0
-  for bytes in text.split('\n') {
+  while not unread.is_empty() {
+    (bytes, rest) = cut_line(unread)
+    unread = rest
     line_number += 1
     line = bytes.utf8() else fail Mistake { line_number, problem: :not_utf8 }
-    parser.add_line(line.trim(), line_number) catch problem {
-      fail Mistake { line_number, problem }
-    }
+    parser.add_line(line, line_number) catch problem { fail Mistake { line_number, problem } }
   }
 
   resolve(take parser.drafts)
+}
+
+// Returns the first line without its LF or CR LF, and what follows it. Any other CR is left in.
+pub fn cut_line(text: [u8]) -> ([u8], [u8]) {
+  claim result.1.size < text.size or text.is_empty()
+
+  (line, some(rest)) = text.cut('\n') else return (text, [])
+  (line.strip_suffix("\r") else line, rest)
 }
 
 // Reads a decimal number, or a hexadecimal one after 0x.
@@ -86,7 +94,7 @@ pub fn parse_number(text: Str) -> u64? {
 fn Parser.add_line(edit self, line: Str, line_number: Size) {
   from line
 
-  (keyword, rest) = line.cut('#').0.cut_in(blanks)
+  (keyword, rest) = line.trim().cut('#').0.cut_in(blanks)
   value = (rest else "").trim()
   if keyword != "text" { check_is_one_line(line) }
   match keyword {
@@ -103,7 +111,7 @@ fn Parser.add_line(edit self, line: Str, line_number: Size) {
     "u32" => @add_numbers(value, 4)
     "u64" => @add_numbers(value, 8)
     // Text can have a # in it, so it's read from the whole line.
-    "text" => @add_bytes(parse_text(line.trim_prefix("text").trim()))
+    "text" => @add_bytes(parse_text(line))
     "hex" => @add_bytes(parse_hex(value) else fail Problem.bad_hex)
     "zeros" => {
       count = parse_number(value) else fail Problem.bad_number
@@ -186,23 +194,28 @@ fn parse_hex(value: Str) -> List<u8>? {
   bytes
 }
 
-// Returns the bytes of quoted text, and the zero that ends them. Only a comment may follow it.
-fn parse_text(quoted: Str) -> List<u8> {
-  inside = quoted.bytes.strip_prefix(`"`) else fail Problem.bad_text
-  var bytes = List<u8>(), is_escaped = false
+// Returns a `text` line's quoted bytes, and the zero that ends them. Only a comment may follow.
+fn parse_text(line: Str) -> List<u8> {
+  inside = line.trim_start().trim_prefix("text").trim_start().bytes.strip_prefix(`"`) else {
+    check_is_one_line(line)
+    fail Problem.bad_text
+  }
+
+  check_is_one_line(line.cut('"').0)
+  var bytes = List<u8>(), is_escaped = false, has_bad_escape = false
   for at, byte in inside {
     match (is_escaped, byte) {
       (false, '"') => {
         after = inside[at + 1..]
         check_is_one_line(after)
-        if after.trim() is not [] | ['#', ..] { fail Problem.bad_text }
+        if has_bad_escape or after.trim() is not [] | ['#', ..] { fail Problem.bad_text }
         bytes.push(0)
         return bytes
       }
       (false, '\\') => {}
       (false, _) | (true, '"' | '\\') => bytes.push(byte)
       (true, 'n') => bytes.push('\n')
-      (true, _) => fail Problem.bad_text
+      (true, _) => has_bad_escape = true  // A stray CR further on is reported first.
     }
 
     is_escaped = not is_escaped and byte == '\\'

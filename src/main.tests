@@ -339,6 +339,20 @@ test "other mistakes are reported ahead of a lack of objects" with scenarios {
   })
 }
 
+test "lines may end in CR LF, the last in nothing, and quoted text may hold a CR" with scenarios {
+  with_tool(() => {
+    write_file(
+      "tv.graph",
+      "readonly menu\r\n\r\n  ptr title+4  # its end\r\nreadonly title\r\n  text \"a\rb\"",
+    )
+    write_file("boot.steps", "# boot\r\n \t\r\nwalk menu 1")
+    expect run_command("bake tv.graph -o tv.img --startup boot.steps") == prints("""
+      2 objects in 2 pages of 4096 bytes, 1 with pointers
+      startup uses 2 objects in 2 pages, 1 private
+      """)
+  })
+}
+
 test "an image without pages, which older versions baked, still loads" with scenarios {
   with_tool(() => {
     write_file("old.img", concat([[0, 0x10, 0, 0, 0, 0, 0, 0], "OBJIMG01"]))

@@ -3,7 +3,7 @@
 must not panic
 
 import ./graph { is_name }
-import ./graph_parser { blanks, byte_order_mark, check_is_one_line, parse_number }
+import ./graph_parser { blanks, byte_order_mark, check_is_one_line, cut_line, parse_number }
 import ./reach { Depth, unlimited }
 import ./startup { name_objects }
 import ./steps { Action, Source, Step }
@@ -30,9 +30,11 @@ pub fn parse(file: Str, input: [u8]) -> List<Step> {
   claim terminates
   claim if succeeds { result.size > 0 and name_objects(result) }
 
-  text = input.strip_prefix(byte_order_mark) else input
+  var unread = input.strip_prefix(byte_order_mark) else input
   var found = List<Step>(), line_number = 0
-  for line in text.split('\n') {
+  while not unread.is_empty() {
+    (line, rest) = cut_line(unread)
+    unread = rest
     line_number += 1
     source = Source { file, line_number }
     parsed = parse_line(line) catch e {
@@ -55,9 +57,9 @@ pub fn parse(file: Str, input: [u8]) -> List<Step> {
 
 // Returns none for a line that has only blanks or a comment.
 fn parse_line(bytes: [u8]) -> Action? {
-  line = (bytes.utf8() else fail graph_parser.Problem.not_utf8).trim()
+  line = bytes.utf8() else fail graph_parser.Problem.not_utf8
   check_is_one_line(line)
-  (keyword, rest) = line.cut('#').0.cut_in(blanks)
+  (keyword, rest) = line.trim().cut('#').0.cut_in(blanks)
   match (keyword, (rest else "").words().list()) {
     ("", _) => none
     ("read", [name]) => :read(parse_name(name))
