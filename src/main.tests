@@ -731,3 +731,17 @@ test "a graph without end pointers bakes into the same bytes as it always has" w
     })
   }
 }
+
+test "a name that's too long for the image doesn't hide an input's mistake" with scenarios {
+  with_tool(() => {
+    out = "x".repeat(256)
+    write_file("empty.graph", "")
+    write_file("bad.steps", "walk screen\nread nope\n")
+    write_file("good.steps", "walk screen\n")
+    expect run_command("bake empty.graph -o {out}") == refuses("the graph has no objects")
+    expect run_command("bake tv.graph -o {out} --startup bad.steps")
+      == refuses(`"bad.steps": line 2: the image has no object named nope`)
+    expect run_command("bake tv.graph -o {out} --startup good.steps")
+      == refuses("\"{out}\": the path or the operation is invalid")
+  })
+}
