@@ -26,7 +26,9 @@ None.
     or without a startup.
 14. The image's format stays, since the televisions already have their loader. Images that I've
     already baked load as before.
-15. An image baked for any startup keeps all of these rules.
+15. A mistake in the graph, the startup or their layout is reported whatever is wrong with where the
+    image goes. An empty `-o` is a mistake in the command line, and exits with 2.
+16. An image baked for any startup keeps all of these rules.
 
 ## Other rules
 - Pointers are 64-bit and little-endian. Pages have 4,096 bytes unless the image is baked for
@@ -60,8 +62,6 @@ None.
 - A bad base is reported before any step file is read. An object that's aligned to more than a page
   is reported after the startup's mistakes, as is a layout of over 4 GiB.
 - An image that would replace one of its inputs is that input's first mistake.
-- An input's mistakes come before the output's, so a graph without objects is refused as such even
-  if `-o` can't be written.
 - A disk that fails in a save's last sync isn't a refusal. `bake` reports the disk's error and exits
   with 1, and the whole new image is in place.
 - An object whose pointers are all `null` counts as having none.

@@ -119,13 +119,22 @@ fn bake(graph_path: Path, image_path: Path, page_size: PageSize, startup_files: 
   claim if succeeds { io.save returned _ }
   claim never uses files except [files.read, io.save]
 
-  if io.is_same_file(graph_path, image_path) { fail OutputIsInput { input: "graph" } }
+  // If the output can't be looked up, that waits until the inputs are known to be right.
+  var output_error: io.Error? = none
+  replaced = io.stat(image_path) catch e {
+    output_error = e
+    none
+  }
+
+  if leads_to(graph_path, replaced) { fail OutputIsInput { input: "graph" } }
   graph = graph_parser.parse(io.read(graph_path))
 
   // This is what a generator leaves if it fails before it prints anything.
   if graph.objects.is_empty() { fail NoObjects {} }
-  usage = usage_of(graph, read_startup(startup_files, image_path))
+  usage = usage_of(graph, read_startup(startup_files, replaced))
   baked = baker.bake(graph, page_size, usage)
+  if output_error is some(e) { fail e }
+
   var summary = report.image_summary(baked)
   if not startup_files.is_empty() { summary.add("\n{report.startup_summary(baked, usage)}") }
 
@@ -135,14 +144,18 @@ fn bake(graph_path: Path, image_path: Path, page_size: PageSize, startup_files: 
   if not is_printed { Console.print(summary) }
 }
 
+fn leads_to(path: Path, file: io.Stat?) -> Bool {
+  file is some(wanted) and io.stat(path) is some(found) and found.is_same_file(wanted)
+}
+
 fn read_steps(file: cli.File) -> List<Step> { step_file.parse(file.text(), io.read(file.path())) }
 
-fn read_startup(files: [cli.File], image_path: Path) -> List<Step> {
+fn read_startup(files: [cli.File], replaced: io.Stat?) -> List<Step> {
   claim if succeeds { name_objects(result) }
 
   var gathered = List<Step>()
   for file in files {
-    if io.is_same_file(file.path(), image_path) { fail OutputIsInput { input: "startup file" } }
+    if leads_to(file.path(), replaced) { fail OutputIsInput { input: "startup file" } }
     gathered.append(read_steps(file))
   }
 

@@ -745,3 +745,15 @@ test "a name that's too long for the image doesn't hide an input's mistake" with
       == refuses("\"{out}\": the path or the operation is invalid")
   })
 }
+
+test "whichever file call fails, the image doesn't replace an input" with scenarios {
+  out = each("./tv.graph", "./boot.steps")
+  call = each(0..16)
+  with_tool(() => {
+    write_file("boot.steps", "walk screen\n")
+    scenarios.main_host().edit_disk(disk => { disk.failing_calls = [call] })
+    expect run_command("bake tv.graph --startup boot.steps -o {out}").exit_code == 1
+    expect read_file("tv.graph") == television
+    expect read_file("boot.steps") == "walk screen\n"
+  })
+}

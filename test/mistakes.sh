@@ -43,3 +43,7 @@ done
 for out in loop loop/x "$long_name"; do
   expect_refusal "\"$out\": the path or the operation is invalid" tv.graph -o "$out"
 done
+
+code=0
+"$PROGRAM" bake empty -o "" 2> err || code=$?
+test "$code" = 2
