@@ -11,6 +11,7 @@ printf 'read title\nread nope\n' > nope.steps
 printf 'walk title x\n' > depth.steps
 ln -s loop loop
 mkdir folder
+ln -s ../empty folder/link
 mkfifo pipe
 long_name=$(printf '%0256d' 0)
 long_path=$(printf '%03000d' 0 | sed 's|0|a/|g')x
@@ -28,6 +29,7 @@ expect_refusal() {
 for out in loop loop/x "$long_name" "$long_path" missing/x tv.graph/x folder pipe /dev/full; do
   expect_refusal '"missing": no such file or folder' missing -o "$out"
   expect_refusal 'the graph has no objects' empty -o "$out"
+  expect_refusal 'the graph has no objects' folder/link -o "$out"
   expect_refusal 'line 3: a line has to end in LF or CR LF, and not in CR alone' cr.graph -o "$out"
   expect_refusal 'line 2: no object has the name that this points to' dangling.graph -o "$out"
   expect_refusal 'object a is aligned to more than a page' wide.graph -o "$out"
@@ -35,6 +37,7 @@ for out in loop loop/x "$long_name" "$long_path" missing/x tv.graph/x folder pip
   set -- tv.graph -o "$out" --startup
   expect_refusal '"missing": no such file or folder' "$@" missing
   expect_refusal '"empty": the file has no steps' "$@" empty
+  expect_refusal '"folder/link": the file has no steps' "$@" folder/link
   expect_refusal '"depth.steps": line 1: a depth is an unsigned 64-bit number' "$@" depth.steps
   expect_refusal '"nope.steps": line 2: the image has no object named nope' "$@" nope.steps
 done
