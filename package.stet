@@ -2,6 +2,9 @@ stet 55 sha384:26ddffcae810c9e652173bd82c143449b901fbec22662ef3d37be99e9c436ea6b
 
 // All that this program may access. If its code needs more, stet check says what to add.
 limits src/main.stet
-  may read args, /dev/stdout
+  // With `args`, a folder given as -o would stop a link in it from being read as an input.
+  may read anything
   may edit $--out
   only src/main may use files
+  // So only the code and the command line choose paths, and never the contents of an input.
+  nobody may use other opt-outs
