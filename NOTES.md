@@ -1,7 +1,11 @@
 # Notes
 
 ## Open questions
-None.
+1. Should a file that doesn't exist yet be refused where it can't be made all at once, as with
+   `-o /dev/fd/3/new.img 3< folder`? It is, since a failed write would leave part of an image,
+   against rules 9 and 16.
+2. Should a standard stream that's opened read-only be refused, as in `-o /dev/stdout 1< firmware`?
+   It isn't, since rule 16 leaves the two streams out. The image overwrites that file in place.
 
 ## Rules that always hold
 1. I get back the graph that I baked, at every permitted base address.
@@ -28,7 +32,10 @@ None.
     already baked load as before.
 15. A mistake in the graph, the startup or their layout is reported whatever is wrong with where the
     image goes. An empty `-o` is a mistake in the command line, and exits with 2.
-16. An image baked for any startup keeps all of these rules.
+16. Apart from standard output and standard error, a regular file that `-o` leads to ends up with
+    all of its old bytes or the whole new image.
+17. Whatever still bakes gives the same bytes as it did before.
+18. An image baked for any startup keeps all of these rules.
 
 ## Other rules
 - Pointers are 64-bit and little-endian. Pages have 4,096 bytes unless the image is baked for
@@ -74,7 +81,9 @@ None.
   pointers inside the objects that it reads, and a dump checks every pointer of every page.
   `walk NAME 0` checks no more than `read NAME` does. Damage is the image's mistake, so its message
   names no step file.
-- `bake` replaces a file all at once or not at all, and refuses to write over its own graph or
-  startup files.
+- `bake` refuses to write over its own graph or startup files.
+- An `-o` that can't be written at all says why, and not that it can't replace its file all at once.
+  So `/proc/self/fd/3`, or a link to `/dev/fd/3`, gets "access is denied".
+- A file's own name is never a stream, even if standard output or standard error leads there too.
 - `bake -o /dev/stdout` prints the image alone, without either line of the summary.
 - An old image without pages still loads, though its empty dump doesn't bake.

@@ -35,6 +35,19 @@ the same page size and startup, unless it's the empty dump of an old image witho
 The exit code is 2 for a command line that can't be parsed, and 1 for any other refusal. It's 101 if
 what's printed can't be written, and 102 if memory runs out.
 
+### Where the image goes
+A regular file that `-o` leads to ends up with all of its old bytes or the whole new image. A path
+that can't replace its file all at once is refused, even if the file is empty or new:
+
+    $ tmp/objimage bake examples/tv.graph -o /dev/fd/3 3>> firmware
+    objimage: "/dev/fd/3": this path can't replace its file all at once
+
+Standard output and standard error are the exception. They're streams, as is a descriptor that leads
+where one of them does, so `-o /dev/stdout >> firmware` appends. A failed write can leave part of an
+image there. A device such as /dev/null is written directly.
+
+Any mistake in the graph, the startup or their layout is reported before one in the output.
+
 ## Writing a graph
 An object begins with `readonly NAME` or `writable NAME`, which `align N` may follow. Its fields
 come after it, one on each line. `#` begins a comment. See [examples/tv.graph](examples/tv.graph).
@@ -112,9 +125,11 @@ which the whole image fits below 2^64.
   can't fit in 4 GiB, in their order and with their spare bytes.
 - What `bake` saves is the file of an image of the parsed graph, and decoding that file gives the
   same image. Its directory has each object's name, size, alignment and writable flag.
-- Nothing but saving the image changes a file. A `bake` that's refused prints no summary, and either
-  never began that save, or failed in it. An error doesn't always mean that the old image is still
-  there: the new one is in place if the disk fails in its last sync, or printing then fails.
+- Nothing but checking `-o` and saving the image can change a file, and the save only begins once
+  that check has passed. The check itself is only tested.
+- A `bake` that's refused prints no summary, and either never began that save, or failed in it. An
+  error doesn't always mean that the old image is still there: the new one is in place if the disk
+  fails in its last sync, or printing then fails.
 - A read-only object without pointers shares no page with an object that's writable or has pointers.
   Objects are aligned, and don't overlap.
 - The objects are in the three groups, and each is at the lowest offset that its group, its order,
@@ -171,7 +186,9 @@ The proofs take Stet's libraries as given, and stop where the next list begins.
 - The command line, including that its steps are parsed in order, and that `load` passes its file to
   the proved functions and prints their results.
 - That the disk gets and returns the file's bytes, and that a save that fails or is interrupted
-  leaves the old image or all of the new one.
+  leaves the old image or all of the new one, other than in a stream.
+- That the check of `-o` changes no file, and refuses the paths that can't replace theirs all at
+  once.
 - That the file's layout and a link's bits are as their comments say. It's proved that the code that
   writes them and the code that reads them agree.
 - Which damage is refused, and with which message, and that the dump of a damaged image leaves out
@@ -180,4 +197,5 @@ The proofs take Stet's libraries as given, and stop where the next list begins.
 test/large.sh runs a million objects through the built program, and test/largest.sh images of
 4 GiB. That one is skipped unless 10 GiB of memory and 5 GiB of disk are free. test/streams.sh sends
 images, step files and empty graphs through real pipes. test/startup.sh bakes and replays files of
-100,000 steps.
+100,000 steps. test/saving.sh saves through real descriptors, and test/mistakes.sh bakes wrong inputs
+to wrong outputs.

@@ -4,7 +4,8 @@ must not panic
 
 import cli
 import io
-import system
+import system { Disk }
+import unix { FileInfo }
 import ./baker
 import ./graph_parser
 import ./graph_printer
@@ -82,9 +83,17 @@ NoObjects is Shown {
   fn text(self) -> Text { "the graph has no objects" }
 }
 
+data NotReplaceable { path: Text }
+
+NotReplaceable is Shown {
+  fn text(self) -> Text {
+    "{quoted_line(@path)}: this path can't replace its file all at once"
+  }
+}
+
 claim never uses files except [files.read, bake]
 
-fn bake(graph_path: Path, image_path: Path, page_size: PageSize, startup_files: [cli.File]) {
+fn bake(graph_path: Path, out: cli.File, page_size: PageSize, startup_files: [cli.File]) {
   // What's saved is the file of an image that holds the graph that was read, which has an object.
   claim before io.save(_, contents, _) {
     any graph_parser.parse(_) returned graph {
@@ -117,11 +126,15 @@ fn bake(graph_path: Path, image_path: Path, page_size: PageSize, startup_files: 
   // A bake that's refused has saved no image, and has printed nothing.
   claim if fails { io.save never returned _ and Console.print never called }
   claim if succeeds { io.save returned _ }
-  claim never uses files except [files.read, io.save]
+
+  // The output is checked first, by a save that's never finished and an open that makes no file.
+  claim before io.save(_, _, _) { would_overwrite(out) returned false }
+  claim never uses files except [files.read, io.save, is_written_directly, io.open_to_write]
+  claim before io.open_to_write(_, create, _) { not create }
 
   // If the output can't be looked up, that waits until the inputs are known to be right.
   var output_error: io.Error? = none
-  replaced = io.stat(image_path) catch e {
+  replaced = io.stat(out.path()) catch e {
     output_error = e
     none
   }
@@ -134,14 +147,58 @@ fn bake(graph_path: Path, image_path: Path, page_size: PageSize, startup_files: 
   usage = usage_of(graph, read_startup(startup_files, replaced))
   baked = baker.bake(graph, page_size, usage)
   if output_error is some(e) { fail e }
+  if would_overwrite(out) { fail NotReplaceable { path: out.text() } }
 
   var summary = report.image_summary(baked)
   if not startup_files.is_empty() { summary.add("\n{report.startup_summary(baked, usage)}") }
 
   // The summary would spoil an image that goes to standard output.
-  is_printed = io.is_same_file(image_path, "/dev/stdout")
-  io.save(image_path, image_file.encode(baked))
+  is_printed = io.is_same_file(out.path(), "/dev/stdout")
+  io.save(out.path(), image_file.encode(baked))
   if not is_printed { Console.print(summary) }
+}
+
+// Whether `io.save` would write a regular file in place, and so could leave part of an image there.
+// A path that can't be written at all is refused for that reason instead, here or by the save.
+fn would_overwrite(out: cli.File) -> Bool {
+  path = out.path()
+  if io.stat(path) is some(found) and found.kind != :file { return false }
+  if not is_written_directly(path) or is_stream(path) { return false }
+  _ = io.open_to_write(path, create: false) catch io.Error { reason: :missing | :not_folder, .. } {
+    return can_create(out)
+  }
+
+  true
+}
+
+data Abandoned {}
+
+// `io.save_with` refuses as invalid each path that `io.save` would write directly, however it's
+// spelled. A save that's abandoned changes nothing, and the real one reports any other failure.
+fn is_written_directly(path: Path) -> Bool {
+  io.save_with(path, _ => { fail Abandoned {} }) catch e {
+    return e is io.Error { reason: :invalid, .. }
+  }
+
+  false
+}
+
+// Whether the path is a descriptor that leads where standard output or standard error does. A
+// descriptor is a link, unlike a file's own name below a folder's descriptor.
+fn is_stream(path: Path) -> Bool {
+  (io.is_same_file(path, "/dev/stdout") or io.is_same_file(path, "/dev/stderr"))
+    and io.stat_no_follow(path)?.kind == :link
+}
+
+// Whether a file could be made under this name, which is missing.
+fn can_create(out: cli.File) -> Bool {
+  target: Text = if Disk.save_target(out.path()) is :other(linked) { linked } else { out.text() }
+  folder: Path = "{out.setting().parent_folder()}/"
+  if target.ends_with("/") or FileInfo.check_access(folder, :write) is :failed(_) { return false }
+
+  // These take no new files, even from root. A descriptor that isn't open is a name in /proc.
+  place = "{io.real_path(folder)}/"
+  not ["/proc/", "/sys/", "/dev/pts/"].any(top => place.starts_with(top))
 }
 
 fn leads_to(path: Path, file: io.Stat?) -> Bool {
@@ -242,8 +299,7 @@ fn load(image_path: Path, options: LoadOptions) {
 
 fn run(command: Command) {
   match command {
-    :bake(graph, options) =>
-      bake(graph.path(), options.out.path(), options.page_size, options.startup)
+    :bake(graph, options) => bake(graph.path(), options.out, options.page_size, options.startup)
     :load(image, options) => load(image.path(), options)
   }
 }

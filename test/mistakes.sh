@@ -13,6 +13,7 @@ ln -s loop loop
 mkdir folder
 ln -s ../empty folder/link
 mkfifo pipe
+exec 3>> firmware
 long_name=$(printf '%0256d' 0)
 long_path=$(printf '%03000d' 0 | sed 's|0|a/|g')x
 
@@ -26,7 +27,8 @@ expect_refusal() {
     { echo "that was bake $*"; exit 1; }
 }
 
-for out in loop loop/x "$long_name" "$long_path" missing/x tv.graph/x folder pipe /dev/full; do
+for out in loop loop/x "$long_name" "$long_path" missing/x tv.graph/x folder pipe /dev/full \
+  /dev/fd/3; do
   expect_refusal '"missing": no such file or folder' missing -o "$out"
   expect_refusal 'the graph has no objects' empty -o "$out"
   expect_refusal 'the graph has no objects' folder/link -o "$out"
