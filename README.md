@@ -96,8 +96,16 @@ In each group, the objects that the startup uses come first, and in the third, t
 come before those that it only reads. Otherwise objects keep their declared order.
 
 An end pointer's target is followed by one spare byte, so that its end is inside the image and isn't
-another object's address. If that object is its group's last and ends on a page's edge, the byte
-takes a page of its own, which stays shared.
+another object's address. That byte can cost whole pages, in two ways:
+
+- **A larger image.** If the next object would have begun right at the target's end, it moves up by
+  its whole alignment, which can be a page for each target. So 100 tables, each `align 4096` and
+  `zeros 4096`, with an index of their beginnings and ends, take 201 pages instead of 101. A group's
+  last object takes a page more too, if it ends on a page's edge. These pages stay shared.
+- **More private pages.** The objects that follow the target in its group move up, and so can cross
+  a page's edge. Then writing them, or fixing their pointers, can make more pages private. Writing
+  two writable objects of 4,096 bytes makes 3 pages private instead of 2, once the first has an end
+  pointer.
 
 [src/chain.stet](src/chain.stet) describes a stored pointer, and
 [src/image_file.stet](src/image_file.stet) the file. Targets have 32 bits, so the pages can take up

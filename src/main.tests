@@ -713,6 +713,29 @@ test "an end on a page's edge leads to no other page, and fits at the highest ba
   })
 }
 
+test "end pointers cost the pages that README.md says" with scenarios {
+  (offset, pages, private) = each((4095, 101, 2), (4096, 201, 3))
+  var index = "readonly index\n", aligned = ""
+  for i in 0..100 {
+    index.add("ptr t{i}\nptr t{i}+{offset}\n")
+    aligned.add("readonly t{i} align 4096\nzeros 4096\n")
+  }
+
+  with_tool(() => {
+    write_file("tables.graph", index + aligned)
+    expect run_command("bake tables.graph -o tv.img")
+      == prints("101 objects in {pages} pages of 4096 bytes, 1 with pointers")
+
+    write_file(
+      "two.graph",
+      "readonly index\nptr a+{offset}\nwritable a\nzeros 4096\nwritable b\nzeros 4096\n",
+    )
+    expect run_command("bake two.graph -o tv.img").exit_code == 0
+    expect private_pages("--write a --write b")
+      == "{private} of {private + 1} (0 fixed up, {private} only written)"
+  })
+}
+
 fn digest_of(name: Str) -> Text {
   codec.hex(sha256.sha256(read_file_bytes(name) else panic("it was baked")))
 }
