@@ -114,9 +114,14 @@ different graph. Guarding the bytes is the job of the firmware that carries them
 
 A million objects with 1.5 million pointers bake in about 1.3 s. Opening that image takes 0.2 s,
 fixing all of its pages another 0.02 s, and walking all of its objects 3 s, in one walk or many.
-100,000 steps add about 0.5 s to that bake, whatever their depths, and replay in 2 to 6 s. But in
-`load`, a walk with a depth retraces its route to any object that's still unread. So 100,000 walks
-that each go one object further down a list of 100,000 or more take 30 to 60 s.
+100,000 steps add about 0.5 s to that bake, whatever their depths, and usually replay in 2 to 6 s.
+
+But in `load`, ever deeper walks can take minutes. Each goes back over the objects within its depth
+that can lead to one that's still unread, and over all their pointers. So the time grows with the
+number of those walks times the number of those objects and pointers. Say `home` points to a list of
+100,000 objects, and to 200,000 menus that point back to it. Then `walk home 1` to
+`walk home 100000` take 3 to 5 minutes. Putting the deepest walk first avoids that here, since it
+leaves the others nothing to read: the same steps reversed take 0.2 s.
 
 Everything is held in memory, with no limit: an image of 4 GiB needs 8 GiB to dump, or 12 GiB if
 it's all private, and an endless input is read until memory runs out.
