@@ -44,7 +44,8 @@ that can't replace its file all at once is refused, even if the file is empty or
 
 Standard output and standard error are the exception. They're streams, as is a descriptor that leads
 where one of them does, so `-o /dev/stdout >> firmware` appends. A failed write can leave part of an
-image there. A device such as /dev/null is written directly.
+image there. A stream that's opened read-only isn't refused, so `-o /dev/stdout 1< firmware`
+overwrites that file in place. A device such as /dev/null is written directly.
 
 Any mistake in the graph, the startup or their layout is reported before one in the output.
 
