@@ -139,8 +139,8 @@ which the whole image fits below 2^64.
   can't fit in 4 GiB, in their order and with their spare bytes.
 - What `bake` saves is the file of an image of the parsed graph, and decoding that file gives the
   same image. Its directory has each object's name, size, alignment and writable flag.
-- Nothing but checking `-o` and saving the image can change a file, and the save only begins once
-  that check has passed. The check itself is only tested.
+- Nothing but saving the image changes a file, and the save only begins once the check of `-o` has
+  passed. That check never finishes its trial save, and never makes or writes a file that it opens.
 - A `bake` that's refused prints no summary, and either never began that save, or failed in it. An
   error doesn't always mean that the old image is still there: the new one is in place if the disk
   fails in its last sync, or printing then fails.
@@ -201,8 +201,7 @@ The proofs take Stet's libraries as given, and stop where the next list begins.
   the proved functions and prints their results.
 - That the disk gets and returns the file's bytes, and that a save that fails or is interrupted
   leaves the old image or all of the new one, other than in a stream.
-- That the check of `-o` changes no file, and refuses the paths that can't replace theirs all at
-  once.
+- That the check of `-o` finds the paths that can't replace their files all at once.
 - That the file's layout and a link's bits are as their comments say. It's proved that the code that
   writes them and the code that reads them agree.
 - Which damage is refused, and with which message, and that the dump of a damaged image leaves out

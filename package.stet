@@ -5,6 +5,6 @@ limits src/main.stet
   // With `args`, a folder given as -o would stop a link in it from being read as an input.
   may read anything
   may edit $--out
-  only src/main may use files
+  only src/main, src/output may use files
   // So only the code and the command line choose paths, and never the contents of an input.
   nobody may use other opt-outs

@@ -1,17 +1,17 @@
-// The command line. This is the only module that touches files or prints.
+// The command line. This is the only module that prints, or reads or saves a file.
 
 must not panic
 
 import cli
 import io
-import system { Disk }
-import unix { FileInfo }
+import system
 import ./baker
 import ./graph_parser
 import ./graph_printer
 import ./image { Image }
 import ./image_file
 import ./loader { Loader, check_base }
+import ./output { Output }
 import ./reach { unlimited }
 import ./readback
 import ./report
@@ -83,14 +83,6 @@ NoObjects is Shown {
   fn text(self) -> Text { "the graph has no objects" }
 }
 
-data NotReplaceable { path: Text }
-
-NotReplaceable is Shown {
-  fn text(self) -> Text {
-    "{quoted_line(@path)}: this path can't replace its file all at once"
-  }
-}
-
 claim never uses files except [files.read, bake]
 
 fn bake(graph_path: Path, out: cli.File, page_size: PageSize, startup_files: [cli.File]) {
@@ -127,27 +119,21 @@ fn bake(graph_path: Path, out: cli.File, page_size: PageSize, startup_files: [cl
   claim if fails { io.save never returned _ and Console.print never called }
   claim if succeeds { io.save returned _ }
 
-  // The output is checked first, by a save that's never finished and an open that makes no file.
-  claim before io.save(_, _, _) { would_overwrite(out) returned false }
-  claim never uses files except [files.read, io.save, is_written_directly, io.open_to_write]
-  claim before io.open_to_write(_, create, _) { not create }
-
-  // If the output can't be looked up, that waits until the inputs are known to be right.
-  var output_error: io.Error? = none
-  replaced = io.stat(out.path()) catch e {
-    output_error = e
-    none
+  // Only that save changes a file, and it waits for the check of the output.
+  claim never uses files except [files.read, io.save, Output.check]
+  claim before io.save(_, _, _) {
+    any Output.check(checked) returned _ { checked.file == out }
   }
 
-  if leads_to(graph_path, replaced) { fail OutputIsInput { input: "graph" } }
+  output = Output(out)
+  if output.would_replace(graph_path) { fail OutputIsInput { input: "graph" } }
   graph = graph_parser.parse(io.read(graph_path))
 
   // This is what a generator leaves if it fails before it prints anything.
   if graph.objects.is_empty() { fail NoObjects {} }
-  usage = usage_of(graph, read_startup(startup_files, replaced))
+  usage = usage_of(graph, read_startup(startup_files, output))
   baked = baker.bake(graph, page_size, usage)
-  if output_error is some(e) { fail e }
-  if would_overwrite(out) { fail NotReplaceable { path: out.text() } }
+  output.check()
 
   var summary = report.image_summary(baked)
   if not startup_files.is_empty() { summary.add("\n{report.startup_summary(baked, usage)}") }
@@ -158,61 +144,14 @@ fn bake(graph_path: Path, out: cli.File, page_size: PageSize, startup_files: [cl
   if not is_printed { Console.print(summary) }
 }
 
-// Whether `io.save` would write a regular file in place, and so could leave part of an image there.
-// A path that can't be written at all is refused for that reason instead, here or by the save.
-fn would_overwrite(out: cli.File) -> Bool {
-  path = out.path()
-  if io.stat(path) is some(found) and found.kind != :file { return false }
-  if not is_written_directly(path) or is_stream(path) { return false }
-  _ = io.open_to_write(path, create: false) catch io.Error { reason: :missing | :not_folder, .. } {
-    return can_create(out)
-  }
-
-  true
-}
-
-data Abandoned {}
-
-// `io.save_with` refuses as invalid each path that `io.save` would write directly, however it's
-// spelled. A save that's abandoned changes nothing, and the real one reports any other failure.
-fn is_written_directly(path: Path) -> Bool {
-  io.save_with(path, _ => { fail Abandoned {} }) catch e {
-    return e is io.Error { reason: :invalid, .. }
-  }
-
-  false
-}
-
-// Whether the path is a descriptor that leads where standard output or standard error does. A
-// descriptor is a link, unlike a file's own name below a folder's descriptor.
-fn is_stream(path: Path) -> Bool {
-  (io.is_same_file(path, "/dev/stdout") or io.is_same_file(path, "/dev/stderr"))
-    and io.stat_no_follow(path)?.kind == :link
-}
-
-// Whether a file could be made under this name, which is missing.
-fn can_create(out: cli.File) -> Bool {
-  target: Text = if Disk.save_target(out.path()) is :other(linked) { linked } else { out.text() }
-  folder: Path = "{out.setting().parent_folder()}/"
-  if target.ends_with("/") or FileInfo.check_access(folder, :write) is :failed(_) { return false }
-
-  // These take no new files, even from root. A descriptor that isn't open is a name in /proc.
-  place = "{io.real_path(folder)}/"
-  not ["/proc/", "/sys/", "/dev/pts/"].any(top => place.starts_with(top))
-}
-
-fn leads_to(path: Path, file: io.Stat?) -> Bool {
-  file is some(wanted) and io.stat(path) is some(found) and found.is_same_file(wanted)
-}
-
 fn read_steps(file: cli.File) -> List<Step> { step_file.parse(file.text(), io.read(file.path())) }
 
-fn read_startup(files: [cli.File], replaced: io.Stat?) -> List<Step> {
+fn read_startup(files: [cli.File], output: Output) -> List<Step> {
   claim if succeeds { name_objects(result) }
 
   var gathered = List<Step>()
   for file in files {
-    if leads_to(file.path(), replaced) { fail OutputIsInput { input: "startup file" } }
+    if output.would_replace(file.path()) { fail OutputIsInput { input: "startup file" } }
     gathered.append(read_steps(file))
   }
 
