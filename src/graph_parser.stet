@@ -4,15 +4,13 @@ must not panic
 
 import codec
 import ./graph { Graph, Object, Pointer, is_name }
+import ./lines { Line, mistake_at, parse_name, parse_number }
 import ./rules { is_well_formed }
 import ./units { Alignment, ImageSize, Offset, max_image_size, pointer_size }
 
 pub table Problem      | message: Str {
-  not_utf8             | "the line isn't UTF-8"
-  lone_carriage_return | "a line has to end in LF or CR LF, and not in CR alone"
   unknown_keyword      | "expected readonly, writable, ptr, null, u8, u16, u32, u64, text, hex or zeros"
   bad_heading          | "expected the object's name, and then `align N` or nothing"
-  bad_name             | "a name is made of ASCII letters, digits, _ and ."
   bad_alignment        | "an alignment is a power of two, up to 65536"
   duplicate_name       | "an earlier object has this name"
   empty_object         | "the object is empty"
@@ -26,10 +24,8 @@ pub table Problem      | message: Str {
   too_large            | "the objects don't fit in an image of 4 GiB"
 }
 
-pub data Mistake { line_number: Size, problem: Problem }
-
-pub Mistake is Shown {
-  fn text(self) -> Text { "line {@line_number}: {@problem.message}" }
+pub Problem is Shown {
+  fn text(self) -> Text { @message }
 }
 
 // A pointer whose target may not have been declared yet.
@@ -54,54 +50,29 @@ type Draft {
 type Parser { drafts: Map<Str, Draft> = Map(), total_size: ImageSize = 0 }
   claim every name, draft in @drafts { is_name(name) and draft.bytes.size <= @total_size }
 
-pub const blanks = ascii_set(" \t")
-pub const byte_order_mark = "\u{feff}"
-
 pub fn parse(input: [u8]) -> Graph {
   claim terminates
   claim if succeeds { is_well_formed(result) }
 
-  var unread = input.strip_prefix(byte_order_mark) else input
-  var parser = Parser {}, line_number = 0
-  while not unread.is_empty() {
-    (bytes, rest) = cut_line(unread)
-    unread = rest
-    line_number += 1
-    line = bytes.utf8() else fail Mistake { line_number, problem: :not_utf8 }
-    parser.add_line(line, line_number) catch problem { fail Mistake { line_number, problem } }
+  var reader = lines.Reader(input, text_keyword: "text"), parser = Parser {}
+  while reader.next() is some(line) {
+    decreases reader.bytes_left()
+
+    parser.add_line(line) catch problem { fail mistake_at(line.number, problem) }
   }
 
   resolve(take parser.drafts)
 }
 
-// Returns the first line without its LF or CR LF, and what follows it. Any other CR is left in.
-pub fn cut_line(text: [u8]) -> ([u8], [u8]) {
-  claim result.1.size < text.size or text.is_empty()
-
-  (line, some(rest)) = text.cut('\n') else return (text, [])
-  (line.strip_suffix("\r") else line, rest)
-}
-
-// Reads a decimal number, or a hexadecimal one after 0x.
-pub fn parse_number(text: Str) -> u64? {
-  if text.strip_prefix("0x") is some(digits) {
-    digits.bytes.parse_digits_u64(16)
-  } else {
-    text.to_u64()
-  }
-}
-
-fn Parser.add_line(edit self, line: Str, line_number: Size) {
+fn Parser.add_line(edit self, line: Line) {
   from line
 
-  (keyword, rest) = line.trim().cut('#').0.cut_in(blanks)
-  value = (rest else "").trim()
-  if keyword != "text" { check_is_one_line(line) }
-  match keyword {
+  value = line.value
+  match line.keyword {
     "" => {}
-    "readonly" => @add_object(value, is_writable: false, line_number)
-    "writable" => @add_object(value, is_writable: true, line_number)
-    "ptr" => @add_pointer(value, line_number)
+    "readonly" => @add_object(value, is_writable: false, line.number)
+    "writable" => @add_object(value, is_writable: true, line.number)
+    "ptr" => @add_pointer(value, line.number)
     "null" => {
       if not value.is_empty() { fail Problem.bad_null }
       _ = @add_zeros(pointer_size, alignment: pointer_size)
@@ -121,12 +92,6 @@ fn Parser.add_line(edit self, line: Str, line_number: Size) {
   }
 }
 
-// An editor may show a carriage return as a line break, so what follows one mustn't be taken for
-// more of a comment. Only quoted text may have one.
-pub fn check_is_one_line(unquoted: [u8]) {
-  if unquoted.has('\r') { fail Problem.lone_carriage_return }
-}
-
 fn Parser.add_object(edit self, heading: Str, is_writable: Bool, line_number: Size) {
   from heading
 
@@ -137,8 +102,7 @@ fn Parser.add_object(edit self, heading: Str, is_writable: Bool, line_number: Si
   }
 
   alignment = Alignment.of(number else fail Problem.bad_alignment) else fail Problem.bad_alignment
-  if not is_name(name) { fail Problem.bad_name }
-  if @drafts.put(name, Draft { line_number, is_writable, alignment }) is not none {
+  if @drafts.put(parse_name(name), Draft { line_number, is_writable, alignment }) is not none {
     fail Problem.duplicate_name
   }
 }
@@ -180,8 +144,7 @@ fn Parser.add_pointer(edit self, value: Str, line_number: Size) {
   from value
 
   (before, after) = value.cut('+')
-  target = before.trim()
-  if not is_name(target) { fail Problem.bad_name }
+  target = parse_name(before.trim())
   target_offset = parse_number((after else "0").trim()) else fail Problem.bad_number
   offset = @add_zeros(pointer_size, alignment: pointer_size)
   @current().references.push(Reference { line_number, offset, target, target_offset })
@@ -195,27 +158,21 @@ fn parse_hex(value: Str) -> List<u8>? {
 }
 
 // Returns a `text` line's quoted bytes, and the zero that ends them. Only a comment may follow.
-fn parse_text(line: Str) -> List<u8> {
-  inside = line.trim_start().trim_prefix("text").trim_start().bytes.strip_prefix(`"`) else {
-    check_is_one_line(line)
-    fail Problem.bad_text
-  }
-
-  check_is_one_line(line.cut('"').0)
-  var bytes = List<u8>(), is_escaped = false, has_bad_escape = false
+fn parse_text(line: Line) -> List<u8> {
+  inside = line.after_opening_quote() else fail Problem.bad_text
+  var bytes = List<u8>(), is_escaped = false
+  bytes.reserve(inside.size)
   for at, byte in inside {
     match (is_escaped, byte) {
       (false, '"') => {
-        after = inside[at + 1..]
-        check_is_one_line(after)
-        if has_bad_escape or after.trim() is not [] | ['#', ..] { fail Problem.bad_text }
+        if inside[at + 1..].trim() is not [] | ['#', ..] { fail Problem.bad_text }
         bytes.push(0)
         return bytes
       }
       (false, '\\') => {}
       (false, _) | (true, '"' | '\\') => bytes.push(byte)
       (true, 'n') => bytes.push('\n')
-      (true, _) => has_bad_escape = true  // A stray CR further on is reported first.
+      (true, _) => fail Problem.bad_text
     }
 
     is_escaped = not is_escaped and byte == '\\'
@@ -274,9 +231,7 @@ fn pointers_by_draft(drafts: Map<Str, Draft>) -> List<List<Pointer>> {
     }
 
     draft = drafts.value_at(index)
-    if draft.bytes.is_empty() {
-      fail Mistake { line_number: draft.line_number, problem: :empty_object }
-    }
+    if draft.bytes.is_empty() { fail mistake_at(draft.line_number, Problem.empty_object) }
 
     pointers.push(draft.references.map(reference => look_up(drafts, reference)))
   }
@@ -286,10 +241,10 @@ fn pointers_by_draft(drafts: Map<Str, Draft>) -> List<List<Pointer>> {
 
 fn look_up(drafts: Map<Str, Draft>, reference: Reference) -> Pointer {
   line_number = reference.line_number
-  target = drafts.position(reference.target)
-    else fail Mistake { line_number, problem: :unknown_target }
+  target =
+    drafts.position(reference.target) else fail mistake_at(line_number, Problem.unknown_target)
   if reference.target_offset > u64(drafts.value_at(target).bytes.size) {
-    fail Mistake { line_number, problem: :outside_target }
+    fail mistake_at(line_number, Problem.outside_target)
   }
 
   Pointer { offset: reference.offset, target, target_offset: Int(reference.target_offset) }

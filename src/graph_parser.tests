@@ -30,44 +30,44 @@ test "pointers can lead forward, back, and into an object" {
   expect b.pointers == [Pointer { offset: 0, target: 0, target_offset: 16 }]
 }
 
-fn mistake_in(input: [u8]) -> (Int, Problem)? {
-  _ = parse(input) catch mistake { return (mistake.line_number, mistake.problem) }
+fn mistake_in(input: [u8]) -> (Int, Text)? {
+  _ = parse(input) catch mistake { return (mistake.line_number, mistake.reason) }
   none
 }
 
 test mistake_in {
   ""                                     => none
-  ['\n', 0xff]                           => (2, :not_utf8)
-  "object a"                             => (1, :unknown_keyword)
-  "readonly"                             => (1, :bad_heading)
-  "readonly a align"                     => (1, :bad_heading)
-  "readonly a+b"                         => (1, :bad_name)
-  "readonly a align 0"                   => (1, :bad_alignment)
-  "readonly a align 24"                  => (1, :bad_alignment)
-  "readonly a\nu8 1\nwritable a"         => (3, :duplicate_name)
-  "\nreadonly a\nzeros 0"                => (2, :empty_object)
-  "u8 1"                                 => (1, :field_outside_object)
-  "readonly a\nu8"                       => (2, :bad_number)
-  "readonly a\nu8 256"                   => (2, :bad_number)
-  "readonly a\nu32 -1"                   => (2, :bad_number)
-  "readonly a\nu64 0x10000000000000000"  => (2, :bad_number)
-  "readonly a\nhex abc"                  => (2, :bad_hex)
-  "readonly a\nhex"                      => (2, :bad_hex)
-  "readonly a\ntext \"open"              => (2, :bad_text)
-  "readonly a\ntext \"a\" b"             => (2, :bad_text)
-  "readonly a\ntext \"\\q\""             => (2, :bad_text)
-  "readonly a\nnull 0"                   => (2, :bad_null)
-  "readonly a\nptr"                      => (2, :bad_name)
-  "readonly a\nptr a+"                   => (2, :bad_number)
-  "readonly a\nptr b"                    => (2, :unknown_target)
+  ['\n', 0xff]                           => (2, lines.Problem.not_utf8.message)
+  "object a"                             => (1, Problem.unknown_keyword.message)
+  "readonly"                             => (1, Problem.bad_heading.message)
+  "readonly a align"                     => (1, Problem.bad_heading.message)
+  "readonly a+b"                         => (1, lines.Problem.bad_name.message)
+  "readonly a align 0"                   => (1, Problem.bad_alignment.message)
+  "readonly a align 24"                  => (1, Problem.bad_alignment.message)
+  "readonly a\nu8 1\nwritable a"         => (3, Problem.duplicate_name.message)
+  "\nreadonly a\nzeros 0"                => (2, Problem.empty_object.message)
+  "u8 1"                                 => (1, Problem.field_outside_object.message)
+  "readonly a\nu8"                       => (2, Problem.bad_number.message)
+  "readonly a\nu8 256"                   => (2, Problem.bad_number.message)
+  "readonly a\nu32 -1"                   => (2, Problem.bad_number.message)
+  "readonly a\nu64 0x10000000000000000"  => (2, Problem.bad_number.message)
+  "readonly a\nhex abc"                  => (2, Problem.bad_hex.message)
+  "readonly a\nhex"                      => (2, Problem.bad_hex.message)
+  "readonly a\ntext \"open"              => (2, Problem.bad_text.message)
+  "readonly a\ntext \"a\" b"             => (2, Problem.bad_text.message)
+  "readonly a\ntext \"\\q\""             => (2, Problem.bad_text.message)
+  "readonly a\nnull 0"                   => (2, Problem.bad_null.message)
+  "readonly a\nptr"                      => (2, lines.Problem.bad_name.message)
+  "readonly a\nptr a+"                   => (2, Problem.bad_number.message)
+  "readonly a\nptr b"                    => (2, Problem.unknown_target.message)
   "readonly a\nptr a+7"                  => none
   "readonly a\nptr a+8"                  => none
-  "readonly a\nptr a+9"                  => (2, :outside_target)
+  "readonly a\nptr a+9"                  => (2, Problem.outside_target.message)
   "readonly a\nptr a+10\ntext \"x\""     => none
-  "readonly a\nptr a+11\ntext \"x\""     => (2, :outside_target)
-  "readonly a\nptr a+0xffffffffffffffff" => (2, :outside_target)
-  "readonly a\nu8 1\nzeros 0x100000000"  => (3, :too_large)
-  "readonly a\nzeros 0xffffffffffffffff" => (2, :too_large)
+  "readonly a\nptr a+11\ntext \"x\""     => (2, Problem.outside_target.message)
+  "readonly a\nptr a+0xffffffffffffffff" => (2, Problem.outside_target.message)
+  "readonly a\nu8 1\nzeros 0x100000000"  => (3, Problem.too_large.message)
+  "readonly a\nzeros 0xffffffffffffffff" => (2, Problem.too_large.message)
 }
 
 // Any text gives either a mistake on one of its lines, or a graph that comes back from its image.
@@ -115,14 +115,18 @@ const operands = [
   "\0",
 ]
 
-test "lines of keywords and odd operands never crash the parser" (lines: List<(u8, List<u8>)>) {
+// A later line can put these mistakes right.
+const mendable = [Problem.empty_object.message, Problem.unknown_target.message]
+
+test "lines of keywords and odd operands never crash the parser" (drawn: List<(u8, List<u8>)>) {
   // The parser stops at its first mistake, so each line is only kept if it was accepted.
   var text = "readonly a\nu8 1\n"
-  for (keyword, choices) in lines {
+  for (keyword, choices) in drawn {
     rest = choices.first_items(4).map(choice => operands[Int(choice) % operands.size]).join("")
     longer = "{text}{keywords[Int(keyword) % keywords.size]}{rest}\n"
     check_text(longer)
-    if mistake_in(longer) is none | some((_, :empty_object | :unknown_target)) { text = longer }
+    if mistake_in(longer) is some((_, reason)) and not mendable.has(reason) { continue }
+    text = longer
   }
 }
 
@@ -168,8 +172,8 @@ test "fields are laid out as in a C struct" (fields: List<Plain>) {
 }
 
 test "a file whose lines end in a carriage return alone isn't read as one long comment" {
-  expect parse("# The menus\rreadonly a\r  u8 1\r") fails Mistake { line_number: 1, .. }
-  expect parse("readonly a\n  u8 1  # rows\r  u8 2\n") fails Mistake { line_number: 2, .. }
+  expect parse("# The menus\rreadonly a\r  u8 1\r") fails lines.Mistake { line_number: 1, .. }
+  expect parse("readonly a\n  u8 1  # rows\r  u8 2\n") fails lines.Mistake { line_number: 2, .. }
 }
 
 table Ending | text: Str {
@@ -181,19 +185,19 @@ table Ending | text: Str {
 test "no line ending changes the graph, and only a lone carriage return is refused" (
   changes: List<(u8, Ending, Bool)>,
 ) {
-  lines =
+  filled =
     television.utf8_lossy().lines().filter(line => not line.is_blank()).map(line => Text(line))
-  var endings = List.filled(lines.size, (Ending.lf, false)), text = ""
+  var endings = List.filled(filled.size, (Ending.lf, false)), text = ""
   for (index, ending, has_comment) in changes {
-    endings[Int(index) % (lines.size - 1)] = (ending, has_comment)
+    endings[Int(index) % (filled.size - 1)] = (ending, has_comment)
   }
 
   for i, (ending, has_comment) in endings {
-    text.add("{lines[i]}{if has_comment { " # a comment" } else { "" }}{ending.text}")
+    text.add("{filled[i]}{if has_comment { " # a comment" } else { "" }}{ending.text}")
   }
 
   if endings.find_where(((ending, _)) => ending == :cr) is some(first) {
-    expect mistake_in(text) == (first + 1, :lone_carriage_return)
+    expect mistake_in(text) == (first + 1, lines.Problem.lone_carriage_return.message)
   } else {
     expect parse(text) == parse(television)
   }
@@ -205,7 +209,7 @@ test "a byte-order mark at the start of a graph is skipped" {
 
 test "a carriage return isn't taken for a blank" {
   line = each("text \r\"Hi\"\n", "\rnull\n", " \r \n", "u8 1\r\r\n", "  u8 1\r")
-  expect mistake_in("readonly a\r\n{line}") == (2, :lone_carriage_return)
+  expect mistake_in("readonly a\r\n{line}") == (2, lines.Problem.lone_carriage_return.message)
 }
 
 // Lines of every kind, right and wrong. The second part is what's inside a text's quotes.
@@ -240,9 +244,9 @@ test "a carriage return is refused anywhere but in quoted text or before a line 
         if at == line.size and ending == "\n" {
           expect found == mistake_in("readonly a\nu8 1\n{line}")
         } else if quoted is some(inside) and before.size <= at <= before.size + inside.size {
-          expect found != (3, :lone_carriage_return)
+          expect found != (3, lines.Problem.lone_carriage_return.message)
         } else {
-          expect found == (3, :lone_carriage_return)
+          expect found == (3, lines.Problem.lone_carriage_return.message)
         }
       }
     }

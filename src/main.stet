@@ -10,6 +10,7 @@ import ./graph_parser
 import ./graph_printer
 import ./image { Image }
 import ./image_file
+import ./lines
 import ./loader { Loader, check_base }
 import ./output { Output }
 import ./reach { unlimited }
@@ -55,7 +56,7 @@ Address is Shown {
 
 Address is FromText {
   misfit = "must be a 64-bit address, in decimal or after 0x"
-  fn read(text: Str) -> Address? { Address { value: try graph_parser.parse_number(text) } }
+  fn read(text: Str) -> Address? { Address { value: try lines.parse_number(text) } }
 }
 
 Command is cli.Cli

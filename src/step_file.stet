@@ -2,8 +2,7 @@
 
 must not panic
 
-import ./graph { is_name }
-import ./graph_parser { blanks, byte_order_mark, check_is_one_line, cut_line, parse_number }
+import ./lines { Line, Mistake, mistake_at, parse_name, parse_number }
 import ./reach { Depth, unlimited }
 import ./startup { name_objects }
 import ./steps { Action, Source, Step }
@@ -13,10 +12,14 @@ pub table Problem | message: Str {
   bad_depth       | "a depth is an unsigned 64-bit number"
 }
 
-pub data MalformedLine { source: Source, reason: Text }
+pub Problem is Shown {
+  fn text(self) -> Text { @message }
+}
+
+pub data MalformedLine { file: Text, mistake: Mistake }
 
 pub MalformedLine is Shown {
-  fn text(self) -> Text { "{@source}: {@reason}" }
+  fn text(self) -> Text { "{quoted_line(@file)}: {@mistake}" }
 }
 
 pub data NoSteps { file: Text }
@@ -30,37 +33,33 @@ pub fn parse(file: Str, input: [u8]) -> List<Step> {
   claim terminates
   claim if succeeds { result.size > 0 and name_objects(result) }
 
-  var unread = input.strip_prefix(byte_order_mark) else input
-  var found = List<Step>(), line_number = 0
-  while not unread.is_empty() {
-    (line, rest) = cut_line(unread)
-    unread = rest
-    line_number += 1
-    source = Source { file, line_number }
-    parsed = parse_line(line) catch e {
-      fail MalformedLine {
-        source,
-        reason: match e {
-          Problem(problem) => problem.message
-          graph_parser.Problem(problem) => problem.message
-        },
-      }
-    }
-
-    if parsed is some(action) { found.push(Step { action, source }) }
-  }
+  found = parse_lines(file, input) catch mistake { fail MalformedLine { file, mistake } }
 
   // This is what a generator leaves if it fails before it prints anything.
   if found.is_empty() { fail NoSteps { file } }
   found
 }
 
+fn parse_lines(file: Str, input: [u8]) -> List<Step> {
+  claim terminates
+  claim if succeeds { name_objects(result) }
+
+  var reader = lines.Reader(input), found = List<Step>()
+  while reader.next() is some(line) {
+    decreases reader.bytes_left()
+
+    parsed = parse_action(line) catch problem { fail mistake_at(line.number, problem) }
+    if parsed is some(action) {
+      found.push(Step { action, source: Source { file, line_number: line.number } })
+    }
+  }
+
+  found
+}
+
 // Returns none for a line that has only blanks or a comment.
-fn parse_line(bytes: [u8]) -> Action? {
-  line = bytes.utf8() else fail graph_parser.Problem.not_utf8
-  check_is_one_line(line)
-  (keyword, rest) = line.trim().cut('#').0.cut_in(blanks)
-  match (keyword, (rest else "").words().list()) {
+fn parse_action(line: Line) -> Action? {
+  match (line.keyword, line.value.words().list()) {
     ("", _) => none
     ("read", [name]) => :read(parse_name(name))
     ("write", [name]) => :write(parse_name(name))
@@ -74,11 +73,6 @@ fn parse_line(bytes: [u8]) -> Action? {
     }
     else => fail Problem.bad_step
   }
-}
-
-fn parse_name(word: Str) -> Text {
-  if not is_name(word) { fail graph_parser.Problem.bad_name }
-  word
 }
 
 // A depth that's greater than any route's length is no limit at all.
