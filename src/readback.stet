@@ -7,10 +7,6 @@ import ./chain
 import ./graph { Graph, Object, Pointer, pointers_fit }
 import ./image { Image }
 import ./loader { Loader, only_reads }
-import ./reach {
-  Depth, Reach, are_targets_of, covers, is_settled, is_spread, is_within, pass_on, queue_targets,
-  room_to_grow, unlimited, unreached, widen,
-}
 import ./rules { has_blank_pointers, holds, is_in_pointer, points_to }
 import ./units { ImageSize, Offset, pointer_size }
 
@@ -38,10 +34,10 @@ pub OrphanPointer is Shown {
 data Extent { start: Offset, end: ImageSize, index: Size }
 
 // Finds the object that's at an offset.
-type ObjectFinder { extents: List<Extent> }
+pub type ObjectFinder { extents: List<Extent> }
 
 // Whether the extents are those of this image's objects, in order, and none overlaps another.
-spec fn ObjectFinder.is_for(self, image: Image) -> Bool {
+pub spec fn ObjectFinder.is_for(self, image: Image) -> Bool {
   lists_objects(@extents, image) and every j in 0..@extents.size {
     every i in 0..j { @extents[i].end <= @extents[j].start }
   }
@@ -58,7 +54,7 @@ spec fn lists_objects(extents: [Extent], image: Image) -> Bool {
     }
 }
 
-fn ObjectFinder.new(image: Image) -> ObjectFinder {
+pub fn ObjectFinder.new(image: Image) -> ObjectFinder {
   claim if succeeds { result.is_for(image) }
   claim every graph: Graph {
     if holds(image, graph) { succeeds }
@@ -119,7 +115,7 @@ fn damaged(image: Image, index: Size, mismatch: Mismatch) -> DamagedObject {
   DamagedObject { name: image.symbols[index].name, mismatch }
 }
 
-spec fn has_used_object(loader: Loader, index: Size) -> Bool {
+pub spec fn has_used_object(loader: Loader, index: Size) -> Bool {
   index < loader.image.symbols.size and every number in 0..loader.pages.size {
     loader.has_used(number) or not loader.image.is_on_page(index, number)
   }
@@ -152,7 +148,7 @@ fn bytes_of(loader: Loader, index: Size) -> List<u8> {
   bytes
 }
 
-spec fn are_within_targets(pointers: [Pointer], image: Image) -> Bool {
+pub spec fn are_within_targets(pointers: [Pointer], image: Image) -> Bool {
   every pointer in pointers {
     pointer.target < image.symbols.size
       and pointer.target_offset <= image.symbols[pointer.target].size
@@ -233,7 +229,7 @@ fn add_pointers(
   }
 }
 
-fn pointers_of(loader: Loader, finder: ObjectFinder, index: Size) -> List<Pointer> {
+pub fn pointers_of(loader: Loader, finder: ObjectFinder, index: Size) -> List<Pointer> {
   spec symbol = loader.image.symbols[index]
 
   proved require has_used_object(loader, index) and finder.is_for(loader.image)
@@ -395,180 +391,4 @@ fn check_for_orphans(loader: Loader, finder: ObjectFinder, number: Size) {
     at = number * loader.image.page_size + fixup.slot * pointer_size
     if finder.extent_at(at) is none { fail OrphanPointer { number } }
   }
-}
-
-// Whether the page has part of an object that's at most `depth` pointers from the root.
-pub spec fn is_on_walk(image: Image, graph: Graph, root: Int, depth: Depth, number: Int) -> Bool {
-  any index in 0..graph.objects.size {
-    is_within(graph, root, depth, index) and image.is_on_page(index, number)
-  }
-}
-
-// What the walks of one load have found so far, so that the next needn't find it again.
-pub type Walks {
-  finder: ObjectFinder,
-  reaches: List<Reach>,
-  is_read: List<Bool>,
-  targets: List<List<Size>>,  // What each object points to, once a walk has read it.
-  allowance: Int,  // How many more objects and pointers may be visited before reaches are widened.
-}
-
-// Widening costs about as much as this many visits to every object and pointer.
-const widening_cost = 16
-
-// Whether each object that was reached has been read, and so has all that's within its reach.
-pub spec fn Walks.is_for(self, loader: Loader) -> Bool {
-  @finder.is_for(loader.image)
-    and @reaches.size == loader.image.symbols.size
-    and @is_read.size == @reaches.size
-    and is_settled(@targets, @reaches, [])
-    and every index, is_read in @is_read {
-      is_read == (@reaches[index] != unreached) and (not is_read or has_used_object(loader, index))
-    }
-    and knows_targets(loader.image, @is_read, @targets)
-}
-
-spec fn knows_targets(image: Image, is_read: [Bool], targets: [List<Size>]) -> Bool {
-  every graph: Graph {
-    if holds(image, graph) {
-      every index, object in graph.objects {
-        not is_read[index] or are_targets_of(targets[index], object)
-      }
-    }
-  }
-}
-
-fn Walks.new(image: Image) -> Walks {
-  Walks {
-    finder: ObjectFinder(image),
-    reaches: List.filled(image.symbols.size, Reach(unreached)),
-    is_read: List.filled(image.symbols.size, false),
-    targets: List.filled(image.symbols.size, List<Size>()),
-    allowance: widening_cost * image.symbols.size,
-  }
-}
-
-// Ever deeper walks would go over the same objects again and again, even with nothing left to read.
-// Widening stops that, and waits until they've done as much work as it will.
-fn Walks.widen_if_due(edit self) {
-  proved require is_settled(@targets, @reaches, [])
-  claim is_settled(@targets, @reaches, [])
-  claim identical(self, Walks { ..old self, reaches: @reaches, allowance: @allowance })
-  claim every index, before in old @reaches {
-    (@reaches[index] == unreached) == (before == unreached)
-  }
-
-  if @allowance > 0 { return }
-  widen(@targets, edit @reaches)
-  for next in @targets {
-    @allowance = @allowance.saturating_add(widening_cost * (1 + next.size))
-  }
-}
-
-// Reads one object, and returns those that it points to.
-fn read_targets(edit loader: Loader, finder: ObjectFinder, index: Size) -> List<Size> {
-  proved require index < loader.image.symbols.size and finder.is_for(loader.image)
-  claim terminates
-  claim only_reads(old loader, loader)
-  claim if succeeds {
-    every target in result { target < loader.image.symbols.size }
-  }
-
-  claim if succeeds {
-    every number in 0..loader.pages.size {
-      loader.has_used(number)
-        == ((old loader).has_used(number) or loader.image.is_on_page(index, number))
-    }
-  }
-
-  claim every graph: Graph {
-    if holds(loader.image, graph) { succeeds and are_targets_of(result, graph.objects[index]) }
-  }
-
-  loader.touch_object(index)
-  pointers_of(loader, finder, index).map(pointer => pointer.target)
-}
-
-// Reads an object, and each one that's at most `depth` pointers from it, nearest first. It stops
-// wherever an earlier walk had as much depth left, as all that it could come to from there has been
-// read. If it fails halfway, those walks are forgotten.
-pub fn walk(edit loader: Loader, edit walks: Walks?, root: Size, depth: Depth) {
-  require root < loader.image.symbols.size
-  proved require if walks is some(found) { found.is_for(loader) }
-  claim if walks is some(found) { found.is_for(loader) }
-  claim terminates
-  claim only_reads(old loader, loader)
-  claim every graph: Graph {
-    if holds(loader.image, graph) {
-      succeeds and every number in 0..loader.pages.size {
-        loader.has_used(number)
-          == ((old loader).has_used(number) or is_on_walk(loader.image, graph, root, depth, number))
-      }
-    }
-  }
-
-  var earlier = walks.take() else Walks(loader.image)
-  if depth != unlimited { earlier.widen_if_due() }
-  finder = take earlier.finder
-  var reaches = take earlier.reaches, is_read = take earlier.is_read, targets = take earlier.targets
-  var allowance = earlier.allowance, waiting = Deque<Size>()
-  spec was_reached = reaches
-  prove every graph: Graph {
-    if holds(loader.image, graph) {
-      every other in 0..reaches.size { is_read[other] == covers(graph, reaches, other) }
-    }
-  } by {
-    reach.covered_is_reached(graph, reaches)
-  }
-
-  queue_targets([root], depth, edit reaches, edit waiting)
-  while waiting.pop_front() is some(index) {
-    decreases waiting.size + room_to_grow(reaches)
-    invariant only_reads(old loader, loader) and reaches.size == loader.image.symbols.size
-    invariant is_read.size == reaches.size and reaches[root] >= depth
-    invariant is_settled(targets, reaches, waiting.items())
-    invariant knows_targets(loader.image, is_read, targets)
-    invariant every other in 0..reaches.size {
-      (reaches[other] != unreached) == (is_read[other] or waiting.items().has(other))
-    }
-
-    invariant every number in 0..loader.pages.size {
-      loader.has_used(number)
-        == ((old loader).has_used(number) or any other in 0..is_read.size {
-          is_read[other] and loader.image.is_on_page(other, number)
-        })
-    }
-
-    invariant every graph: Graph {
-      if holds(loader.image, graph) {
-        every other in 0..reaches.size {
-          not covers(graph, reaches, other)
-            or was_reached[other] != unreached
-            or is_within(graph, root, depth, other)
-        }
-      }
-    }
-
-    if not is_read[index] {
-      targets[index] = read_targets(edit loader, finder, index)
-      is_read[index] = true
-    }
-
-    pass_on(targets, index, edit reaches, edit waiting)
-    allowance = allowance.saturating_sub(1 + targets[index].size)
-  }
-
-  prove every graph: Graph {
-    if holds(loader.image, graph) {
-      every other in 0..reaches.size {
-        is_read[other] == covers(graph, reaches, other)
-          and (is_read[other] or not is_within(graph, root, depth, other))
-      }
-    }
-  } by {
-    reach.covered_is_reached(graph, reaches)
-    reach.all_within_is_reached(graph, reaches, root, depth)
-  }
-
-  walks = Walks { finder, reaches, is_read, targets, allowance }
 }

@@ -1,7 +1,9 @@
-// Builds graphs for the other tests from values that can be generated freely.
+// Builds graphs and images for the other tests from values that can be generated freely.
 
 import random
+import ./baker
 import ./graph { Graph, Object, Pointer }
+import ./image { Image }
 import ./units { PageSize }
 
 // Small pages make objects and chains meet the edges of pages often.
@@ -72,6 +74,14 @@ fn object_of(name: Str, sketch: Sketch) -> Object {
   if bytes.is_empty() { bytes.push(0xaa) }
   alignment = max(1 << sketch.alignment_bits, if pointers.is_empty() { 1 } else { 8 })
   Object { name, is_writable: sketch.is_writable, alignment, bytes, pointers }
+}
+
+// An image in which each object is aligned to a page of its own.
+pub fn one_per_page(objects: [List<Field>]) -> Image {
+  baker.bake(
+    graph_of(objects.map(fields => Sketch { is_writable: false, alignment_bits: 6, fields })),
+    64,
+  )
 }
 
 pub type ShortDepth = Int where 0 <= it <= 4

@@ -6,8 +6,8 @@ import ./graph { Graph }
 import ./image { Image }
 import ./loader { Loader, continues, is_permitted }
 import ./reach { Depth }
-import ./readback { Walks, is_on_walk }
 import ./rules { has_distinct_names, has_pointer_in, holds, is_constant, keeps_constants_apart }
+import ./walker { Walks, is_on_walk }
 
 pub type Action = read(Text) | write(Text) | walk(Text, Depth) | page(Size) | all_pages
 
@@ -243,7 +243,7 @@ pub fn run(edit loader: Loader, edit cache: Cache, action: Action) {
     }
     :walk(name, depth) => {
       root = cache.find(name)
-      readback.walk(edit loader, edit cache.walks, root, depth)
+      walker.walk(edit loader, edit cache.walks, root, depth)
     }
     :page(number) => {
       if number >= loader.pages.size { fail BadStep.no_page(number) }
