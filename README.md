@@ -129,9 +129,10 @@ it's all private, and an endless input is read until memory runs out.
 
 ## What's proved
 These hold for every graph that the parser returns, at every page size. The main statements are in
-[src/rules.stet](src/rules.stet), and on `bake`, `usage_of`, `bake_counts_what_load_does`,
-`load_and_run` and `read_graph`. A permitted base is a multiple of the page size, apart from 0, at
-which the whole image fits below 2^64.
+[src/rules.stet](src/rules.stet) and [src/layout_rules.stet](src/layout_rules.stet), and on `bake`,
+`Output.check`, `usage_of`, `bake_counts_what_load_does`, `load_and_run` and `read_graph`. A
+permitted base is a multiple of the page size, apart from 0, at which the whole image fits below
+2^64.
 
 **Baking and the file**
 - `bake` always refuses a graph without objects, and doesn't try to save it.

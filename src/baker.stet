@@ -5,10 +5,13 @@ import ./graph { Graph, Object, Usage }
 import ./image { Image, Symbol }
 import ./image_file { has_valid_tables }
 import ./layout { Group, Layout, Room, Shape, Tier }
+import ./layout_rules {
+  fits, is_packed, is_placement, keeps_constants_apart, keeps_groups, marks_end, puts_used_first,
+  room_of,
+}
 import ./rules {
-  chains_hold_pointers, has_contents, holds, is_in_fixup, keeps_data, is_listed,
-  lists_every_pointer, lists_only_pointers, is_placement, keeps_constants_apart, puts_used_first,
-  fits, keeps_groups, is_packed, is_well_formed, marks_end, room_of,
+  chains_hold_pointers, holds, is_in_fixup, is_listed, is_well_formed, keeps_data,
+  lists_every_pointer, lists_only_pointers,
 }
 import ./units { Offset, PageSize, Slot, pointer_size }
 
@@ -119,6 +122,13 @@ fn symbol_of(object: Object, offset: Offset) -> Symbol {
     alignment: object.alignment,
     offset,
     size: object.bytes.size,
+  }
+}
+
+// Whether the first `count` objects' bytes are at their offsets.
+spec fn has_contents(bytes: [u8], graph: Graph, offsets: [Offset], count: Int) -> Bool {
+  every i in 0..count {
+    every at, byte in graph.objects[i].bytes { bytes[offsets[i] + at] == byte }
   }
 }
 

@@ -6,8 +6,9 @@ must not panic
 import ./chain
 import ./graph { Graph, Object, Pointer, pointers_fit }
 import ./image { Image }
+import ./lemmas { points_to }
 import ./loader { Loader, only_reads }
-import ./rules { has_blank_pointers, holds, is_in_pointer, points_to }
+import ./rules { has_blank_pointers, holds, is_in_pointer }
 import ./units { ImageSize, Offset, pointer_size }
 
 // The ways in which an image's directory can disagree with itself, or with the chains.
@@ -192,12 +193,12 @@ fn add_pointers(
   skipped = fixups.partition_point(other => (other.slot + 1) * pointer_size <= start)
   prove every graph: Graph {
     if holds(loader.image, graph) {
-      rules.matches_fixups(loader, graph, index, number)
-        and rules.has_clear_targets(loader.image, graph.objects[index])
+      lemmas.matches_fixups(loader, graph, index, number)
+        and lemmas.has_clear_targets(loader.image, graph.objects[index])
     }
   } by {
-    rules.fixups_are_pointers(loader, graph, index, number)
-    rules.targets_are_clear(loader.image, graph, index)
+    lemmas.fixups_are_pointers(loader, graph, index, number)
+    lemmas.targets_are_clear(loader.image, graph, index)
   }
 
   for i in skipped..fixups.size {
@@ -382,9 +383,9 @@ fn check_for_orphans(loader: Loader, finder: ObjectFinder, number: Size) {
   }
 
   prove every graph: Graph {
-    if holds(loader.image, graph) { rules.are_fixups_in_objects(loader, number) }
+    if holds(loader.image, graph) { lemmas.are_fixups_in_objects(loader, number) }
   } by {
-    rules.fixups_are_in_objects(loader, graph, number)
+    lemmas.fixups_are_in_objects(loader, graph, number)
   }
 
   for fixup in loader.fixups(number) {

@@ -5,6 +5,7 @@ must not panic
 import ./chain
 import ./graph { Graph, Usage }
 import ./image { Image }
+import ./lemmas
 import ./loader { Loader }
 import ./rules { holds }
 import ./startup { has_any_on_page, is_usage_of, name_objects }
@@ -135,7 +136,7 @@ pub proof fn bake_counts_what_load_does(loader: Loader, graph: Graph, given: [St
   claim startup_pages(loader.image, usage).0 == loader.pages.size - counts_of(loader).unused
   claim startup_pages(loader.image, usage).1 == counts_of(loader).private
 
-  rules.chains_are_where_pointers_are(loader.image, graph)
+  lemmas.chains_are_where_pointers_are(loader.image, graph)
   prove every number in 0..loader.pages.size {
     loader.has_used(number) == has_any_on_page(loader.image, usage.used, number)
       and loader.is_private(number) == makes_private(loader.image, usage, number)

@@ -4,9 +4,11 @@ must not panic
 
 import ./graph { Graph }
 import ./image { Image }
+import ./layout_rules { is_constant, keeps_constants_apart }
+import ./lemmas
 import ./loader { Loader, continues, is_permitted }
 import ./reach { Depth }
-import ./rules { has_distinct_names, has_pointer_in, holds, is_constant, keeps_constants_apart }
+import ./rules { has_distinct_names, has_pointer_in, holds }
 import ./walker { Walks, is_on_walk }
 
 pub type Action = read(Text) | write(Text) | walk(Text, Depth) | page(Size) | all_pages
@@ -226,7 +228,7 @@ pub fn run(edit loader: Loader, edit cache: Cache, action: Action) {
       }
     }
   } by {
-    rules.chains_are_where_pointers_are(image, graph)
+    lemmas.chains_are_where_pointers_are(image, graph)
   }
 
   match action {
