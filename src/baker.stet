@@ -104,15 +104,15 @@ table group_of(has_pointers: Bool, is_writable: Bool) -> Group {
 }
 
 table tier_of(group: Group, is_used: Bool, is_written: Bool) -> Tier {
-  _         | false | _     => :last
-  :variable | true  | false => :second
-  _         | true  | _     => :first
+  _         | false | _    => :unused
+  :variable | true  | true => :written_variable
+  _         | true  | _    => :used
 }
 
 fn shape_of(object: Object, index: Size, room: Room, usage: Usage) -> Shape {
   group = group_of(not object.pointers.is_empty(), object.is_writable)
   tier = tier_of(group, usage.used.has(index), usage.written.has(index))
-  Shape { group, tier, size: room, alignment: object.alignment }
+  Shape { group, tier, room, alignment: object.alignment }
 }
 
 fn symbol_of(object: Object, offset: Offset) -> Symbol {

@@ -11,12 +11,15 @@ pub type Group =
   | variable   // Writable objects without pointers, whose pages are shared until they're written.
 
 // The parts of a group, in order. Unlike groups, they can share a page.
-pub type Tier = first | second | last
+pub type Tier =
+  | written_variable  // Objects of the variable group that the startup writes.
+  | used              // All the others that the startup uses.
+  | unused            // The rest, which is every object if there's no startup.
 
-// The bytes that an object takes in an image, which may be one more than it has.
+// The bytes that an object takes in an image, which are its own and any spare byte.
 pub type Room = Int where 1 <= it <= max_image_size + 1
 
-pub data Shape { group: Group, tier: Tier, size: Room, alignment: Alignment }
+pub data Shape { group: Group, tier: Tier, room: Room, alignment: Alignment }
 
 pub data Layout { offsets: List<Offset>, size: ImageSize }
 
@@ -37,7 +40,7 @@ pub spec fn ends_on_earlier_page(offset: Int, size: Int, next: Int, page_size: P
 pub spec fn is_arrangement(shapes: [Shape], offsets: [Offset], page_size: PageSize) -> Bool {
   offsets.size == shapes.size and every i, shape in shapes {
     offsets[i] % shape.alignment == 0
-      and offsets[i] + shape.size <= max_image_size
+      and offsets[i] + shape.room <= max_image_size
       and every j in 0..shapes.size { are_apart(shapes, offsets, i, j, page_size) }
   }
 }
@@ -57,7 +60,7 @@ pub fn place(shapes: [Shape], page_size: PageSize) -> Layout {
 
   claim if succeeds {
     every i, shape in shapes {
-      result.offsets[i] % shape.alignment == 0 and result.offsets[i] + shape.size <= result.size
+      result.offsets[i] % shape.alignment == 0 and result.offsets[i] + shape.room <= result.size
     }
   }
 
@@ -73,7 +76,7 @@ pub fn place(shapes: [Shape], page_size: PageSize) -> Layout {
     invariant every i, shape in shapes {
       if Int(shape.group) < rank {
         offsets[i] % shape.alignment == 0
-          and offsets[i] + shape.size <= end
+          and offsets[i] + shape.room <= end
           and every j in 0..shapes.size { are_apart(shapes, offsets, j, i, page_size) }
       }
     }
@@ -106,9 +109,9 @@ pub spec fn are_apart(
   page_size: PageSize,
 ) -> Bool {
   if Int(shapes[i].group) < Int(shapes[j].group) {
-    ends_on_earlier_page(offsets[i], shapes[i].size, offsets[j], page_size)
+    ends_on_earlier_page(offsets[i], shapes[i].room, offsets[j], page_size)
   } else if shapes[i].group == shapes[j].group and is_before(shapes, i, Int(shapes[j].tier), j) {
-    offsets[i] + shapes[i].size <= offsets[j]
+    offsets[i] + shapes[i].room <= offsets[j]
   } else {
     true
   }
@@ -157,9 +160,9 @@ fn place_group(
 
       if shape.group != group or Int(shape.tier) != tier { continue }
       offset = end.round_up(shape.alignment)
-      if offset + shape.size > max_image_size { fail TooLarge {} }
+      if offset + shape.room > max_image_size { fail TooLarge {} }
       offsets[index] = offset
-      end = offset + shape.size
+      end = offset + shape.room
     }
   }
 
@@ -229,10 +232,10 @@ spec fn leaves_room(
 spec fn is_placed(shapes: [Shape], offsets: [Offset], i: Int, start: Int, end: Int) -> Bool {
   offsets[i] % shapes[i].alignment == 0
     and start <= offsets[i]
-    and offsets[i] + shapes[i].size <= end
+    and offsets[i] + shapes[i].room <= end
     and every j in 0..shapes.size {
       if shapes[j].group == shapes[i].group and is_before(shapes, j, Int(shapes[i].tier), i) {
-        offsets[j] + shapes[j].size <= offsets[i]
+        offsets[j] + shapes[j].room <= offsets[i]
       }
     }
 }

@@ -1,5 +1,5 @@
-fn shape_of(group: Group, size: Room, alignment: Alignment = 1) -> Shape {
-  Shape { group, tier: :last, size, alignment }
+fn shape_of(group: Group, room: Room, alignment: Alignment = 1) -> Shape {
+  Shape { group, tier: :unused, room, alignment }
 }
 
 test "each group begins on a new page, and is packed in order" {
@@ -31,10 +31,10 @@ test "an image may have exactly the largest size" {
 test "a group's tiers follow each other without a new page" {
   shapes = [
     shape_of(:variable, 1),
-    Shape { ..shape_of(:variable, 2, 4), tier: :second },
-    Shape { ..shape_of(:variable, 3), tier: :first },
+    Shape { ..shape_of(:variable, 2, 4), tier: :used },
+    Shape { ..shape_of(:variable, 3), tier: :written_variable },
     shape_of(:constant, 1),
-    Shape { ..shape_of(:variable, 2), tier: :first },
+    Shape { ..shape_of(:variable, 2), tier: :written_variable },
   ]
   expect place(shapes, 64) == Layout { offsets: [74, 72, 64, 0, 67], size: 128 }
 }
@@ -43,7 +43,7 @@ test "whether the objects fit goes by their tiers' order" {
   large = shape_of(:constant, (1 << 32) - 1, 64)
   small = shape_of(:constant, 1)
   expect place([large, small], 64) succeeds
-  expect place([large, Shape { ..small, tier: :first }], 64) fails TooLarge {}
+  expect place([large, Shape { ..small, tier: :used }], 64) fails TooLarge {}
   expect place([small, large], 64) fails TooLarge {}
-  expect place([small, Shape { ..large, tier: :first }], 64) succeeds
+  expect place([small, Shape { ..large, tier: :used }], 64) succeeds
 }

@@ -4,7 +4,7 @@ import ./chain { Fixup }
 import ./graph { Graph, Object }
 import ./image { Image }
 import ./loader { Loader }
-import ./rules { has_pointer_in, holds, stands_for }
+import ./rules { has_pointer_in, holds, is_fixup_for }
 
 pub proof fn chains_are_where_pointers_are(image: Image, graph: Graph) {
   require holds(image, graph)
@@ -39,14 +39,14 @@ pub spec fn matches_fixups(loader: Loader, graph: Graph, i: Size, number: Size) 
   page_start = number * loader.image.page_size
   every pointer in graph.objects[i].pointers {
     if page_start <= offsets[i] + pointer.offset < page_start + loader.image.page_size {
-      any fixup in loader.fixups(number) { stands_for(fixup, page_start, offsets, i, pointer) }
+      any fixup in loader.fixups(number) { is_fixup_for(fixup, page_start, offsets, i, pointer) }
     }
   }
     and every fixup in loader.fixups(number) {
       at = page_start + 8 * fixup.slot
       if offsets[i] < at + 8 and at < offsets[i] + graph.objects[i].bytes.size {
         any pointer in graph.objects[i].pointers {
-          stands_for(fixup, page_start, offsets, i, pointer)
+          is_fixup_for(fixup, page_start, offsets, i, pointer)
         }
       }
     }
@@ -62,8 +62,7 @@ pub proof fn fixups_are_pointers(loader: Loader, graph: Graph, i: Size, number: 
 
   spec offsets = loader.image.offsets()
 
-  // A fix-up that stands for another object's pointer is inside that object, and so not in this
-  // one.
+  // A fix-up for another object's pointer is inside that object, and so not in this one.
   prove every j, other in graph.objects {
     every pointer in other.pointers {
       at = offsets[j] + pointer.offset
@@ -96,7 +95,7 @@ proof fn fixups_come_from_graph(loader: Loader, graph: Graph, number: Size) {
   claim every fixup in loader.fixups(number) {
     any j, other in graph.objects {
       any pointer in other.pointers {
-        stands_for(fixup, number * loader.image.page_size, offsets, j, pointer)
+        is_fixup_for(fixup, number * loader.image.page_size, offsets, j, pointer)
       }
     }
   }

@@ -17,7 +17,7 @@ import ./reach { unlimited }
 import ./readback
 import ./report
 import ./rules
-import ./startup { is_usage_of, name_objects, usage_of }
+import ./startup { are_object_steps, is_usage_of, usage_of }
 import ./step_file
 import ./steps { Action, Step }
 import ./units { PageSize }
@@ -101,7 +101,7 @@ fn bake(graph_path: Path, out: cli.File, page_size: PageSize, startup_files: [cl
   // It's laid out for the steps of the startup files, and the summary counts those steps' pages.
   claim before baker.bake(graph, _, usage) {
     any read_startup(_, _) returned given {
-      name_objects(given) and is_usage_of(usage, graph, given)
+      are_object_steps(given) and is_usage_of(usage, graph, given)
     }
   }
 
@@ -148,7 +148,7 @@ fn bake(graph_path: Path, out: cli.File, page_size: PageSize, startup_files: [cl
 fn read_steps(file: cli.File) -> List<Step> { step_file.parse(file.text(), io.read(file.path())) }
 
 fn read_startup(files: [cli.File], output: Output) -> List<Step> {
-  claim if succeeds { name_objects(result) }
+  claim if succeeds { are_object_steps(result) }
 
   var gathered = List<Step>()
   for file in files {
@@ -159,7 +159,7 @@ fn read_startup(files: [cli.File], output: Output) -> List<Step> {
   gathered
 }
 
-spec fn stands_for(option: StepOption, action: Action) -> Bool {
+spec fn is_option_for(option: StepOption, action: Action) -> Bool {
   match action {
     :read(name) => option is :read(given) and given == name
     :write(name) => option is :write(given) and given == name
@@ -173,7 +173,7 @@ fn steps_of(option: StepOption) -> List<Step> {
   claim if option is :file(named) {
     fails or any read_steps(file) returned found { identical(file, named) and result == found }
   } else {
-    succeeds and result is [step] and stands_for(option, step.action)
+    succeeds and result is [step] and is_option_for(option, step.action)
   }
 
   action: Action = match option {

@@ -8,7 +8,7 @@ import ./image { Image }
 import ./lemmas
 import ./loader { Loader }
 import ./rules { holds }
-import ./startup { has_any_on_page, is_usage_of, name_objects }
+import ./startup { are_object_steps, has_any_on_page, is_usage_of }
 import ./steps { Step, is_after }
 import ./units { pointer_size }
 
@@ -132,7 +132,7 @@ fn counts_of(loader: Loader) -> Counts {
 // The loader is any that `load_and_run` could return for these steps, so it has any permitted base.
 pub proof fn bake_counts_what_load_does(loader: Loader, graph: Graph, given: [Step], usage: Usage) {
   require holds(loader.image, graph) and is_after(loader, graph, given)
-  require name_objects(given) and is_usage_of(usage, graph, given)
+  require are_object_steps(given) and is_usage_of(usage, graph, given)
   claim startup_pages(loader.image, usage).0 == loader.pages.size - counts_of(loader).unused
   claim startup_pages(loader.image, usage).1 == counts_of(loader).private
 

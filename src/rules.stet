@@ -126,7 +126,7 @@ pub spec fn lists_every_pointer(
   }
 }
 
-// Whether each fix-up stands for one of the graph's pointers.
+// Whether each fix-up is for one of the graph's pointers.
 pub spec fn lists_only_pointers(
   pages: [List<Fixup>],
   page_size: PageSize,
@@ -137,7 +137,7 @@ pub spec fn lists_only_pointers(
     every fixup in fixups {
       any i, object in graph.objects {
         any pointer in object.pointers {
-          stands_for(fixup, number * page_size, offsets, i, pointer)
+          is_fixup_for(fixup, number * page_size, offsets, i, pointer)
         }
       }
     }
@@ -153,11 +153,11 @@ pub spec fn is_listed(
   pointer: Pointer,
 ) -> Bool {
   number = (offsets[i] + pointer.offset) / page_size
-  any fixup in pages[number] { stands_for(fixup, number * page_size, offsets, i, pointer) }
+  any fixup in pages[number] { is_fixup_for(fixup, number * page_size, offsets, i, pointer) }
 }
 
-// Whether a fix-up in the page that begins at `page_start` stands for this pointer of object i.
-pub spec fn stands_for(
+// Whether a fix-up in the page that begins at `page_start` is for this pointer of object i.
+pub spec fn is_fixup_for(
   fixup: Fixup,
   page_start: Int,
   offsets: [Offset],

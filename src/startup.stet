@@ -134,7 +134,7 @@ pub spec fn has_any_on_page(image: Image, indexes: Set<Size>, number: Int) -> Bo
 }
 
 // Whether the steps are all of the kinds that a file can have.
-pub spec fn name_objects(startup: [Step]) -> Bool {
+pub spec fn are_object_steps(startup: [Step]) -> Bool {
   every step in startup { step.action is not :page(_) | :all_pages }
 }
 
@@ -146,7 +146,7 @@ pub proof fn steps_use_the_pages_of_their_objects(
   number: Size,
 ) {
   require image.symbols.size == graph.objects.size
-  require name_objects(startup) and is_usage_of(usage, graph, startup)
+  require are_object_steps(startup) and is_usage_of(usage, graph, startup)
   claim has_any_on_page(image, usage.used, number)
     == any step in startup { step.action.uses_page(image, graph, number) }
   claim has_any_on_page(image, usage.written, number)

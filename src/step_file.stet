@@ -4,7 +4,7 @@ must not panic
 
 import ./lines { Line, Mistake, mistake_at, parse_name, parse_number }
 import ./reach { Depth, unlimited }
-import ./startup { name_objects }
+import ./startup { are_object_steps }
 import ./steps { Action, Source, Step }
 
 pub table Problem | message: Str {
@@ -31,7 +31,7 @@ pub NoSteps is Shown {
 // `file` is the name that messages give the input.
 pub fn parse(file: Str, input: [u8]) -> List<Step> {
   claim terminates
-  claim if succeeds { result.size > 0 and name_objects(result) }
+  claim if succeeds { result.size > 0 and are_object_steps(result) }
 
   found = parse_lines(file, input) catch mistake { fail MalformedLine { file, mistake } }
 
@@ -42,7 +42,7 @@ pub fn parse(file: Str, input: [u8]) -> List<Step> {
 
 fn parse_lines(file: Str, input: [u8]) -> List<Step> {
   claim terminates
-  claim if succeeds { name_objects(result) }
+  claim if succeeds { are_object_steps(result) }
 
   var reader = lines.Reader(input), found = List<Step>()
   while reader.next() is some(line) {
