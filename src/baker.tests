@@ -65,20 +65,21 @@ test "a spare byte takes another page if its group or its image would end there"
   expect layout_with([], [:end_pointer(0), :filler(56, 1)]) == ([0], 128)
 }
 
-type Use = written | only_read | unused
+// What a startup does with an object.
+type Role = written | only_read | unused
 
 test "objects are where a plain model puts them for any usage, and come back" (
-  drawn: List<(Sketch, Use)>,
+  drawn: List<(Sketch, Role)>,
   pages: Pages,
 ) {
   source = graph_of(drawn.map(((sketch, _)) => sketch))
   var usage = Usage {}, keys = List<(Int, Int, Int)>()
-  for i, (_, use) in drawn {
-    if use != :unused { usage.used.add(i) }
-    if use == :written { usage.written.add(i) }
+  for i, (_, role) in drawn {
+    if role != :unused { usage.used.add(i) }
+    if role == :written { usage.written.add(i) }
     object = source.objects[i]
     group = if object.pointers.size > 0 { 1 } else if object.is_writable { 2 } else { 0 }
-    keys.push((group, if use == :only_read and group != 2 { 0 } else { Int(use) }, i))
+    keys.push((group, if role == :only_read and group != 2 { 0 } else { Int(role) }, i))
   }
 
   baked = bake(source, pages.size, usage)

@@ -2,7 +2,7 @@ import ./baker
 import ./image_file
 import ./loader { Loader }
 import ./readback
-import ./samples { Edit, damaged }
+import ./samples { Edit, damaged, television }
 
 fn bytes_of(fields: Str) -> Text { codec.hex(parse("readonly a\n{fields}").objects[0].bytes) }
 
@@ -130,10 +130,8 @@ test "lines of keywords and odd operands never crash the parser" (drawn: List<(u
   }
 }
 
-const television: [u8] = embed "../examples/tv.graph"
-
 test "a damaged graph never crashes the parser" (edits: List<Edit>) {
-  var text = copy television
+  var text = copy television.bytes
   for change in edits {
     check_text(damaged(television, change))
     text = damaged(text, change)
@@ -185,8 +183,7 @@ table Ending | text: Str {
 test "no line ending changes the graph, and only a lone carriage return is refused" (
   changes: List<(u8, Ending, Bool)>,
 ) {
-  filled =
-    television.utf8_lossy().lines().filter(line => not line.is_blank()).map(line => Text(line))
+  filled = television.lines().filter(line => not line.is_blank()).map(line => Text(line))
   var endings = List.filled(filled.size, (Ending.lf, false)), text = ""
   for (index, ending, has_comment) in changes {
     endings[Int(index) % (filled.size - 1)] = (ending, has_comment)

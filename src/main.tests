@@ -5,8 +5,7 @@ import sha256
 import server/scenarios {
   CommandResult, check_all_or_nothing, read_file, read_file_bytes, run_command, write_file,
 }
-
-const television: Str = embed "../examples/tv.graph"
+import ./samples { television }
 
 fn with_tool(scene: fn()) {
   scenarios.run(main, autostart: false, files: [("tv.graph", television)], scene)

@@ -1,10 +1,14 @@
-// Builds graphs and images for the other tests from values that can be generated freely.
+// Builds graphs, images and steps for the other tests from values that can be generated freely.
 
 import random
 import ./baker
 import ./graph { Graph, Object, Pointer }
 import ./image { Image }
+import ./reach { unlimited }
+import ./steps { Action }
 import ./units { PageSize }
+
+pub const television: Str = embed "../examples/tv.graph"
 
 // Small pages make objects and chains meet the edges of pages often.
 pub table Pages | size: PageSize {
@@ -85,6 +89,33 @@ pub fn one_per_page(objects: [List<Field>]) -> Image {
 }
 
 pub type ShortDepth = Int where 0 <= it <= 4
+
+// A step, apart from the object or the page that it names.
+pub type Use = read | write | walk | walk_to(ShortDepth) | page | all_pages
+
+// The kinds that a step file can have.
+pub type ObjectUse = Use where it is not :page | :all_pages
+
+pub fn Use.action(self, name: Str, page: Size = 0) -> Action {
+  match self {
+    :read => :read(name)
+    :write => :write(name)
+    :walk => :walk(name, unlimited)
+    :walk_to(depth) => :walk(name, depth)
+    :page => :page(page)
+    :all_pages => :all_pages
+  }
+}
+
+// A plain model of the objects that a step uses, in order, if it names object `root`.
+pub fn Use.objects(self, source: Graph, root: Int) -> List<Int> {
+  match self {
+    :read | :write => [root]
+    :walk => objects_near(source, root, source.objects.size)
+    :walk_to(depth) => objects_near(source, root, depth)
+    :page | :all_pages => []
+  }
+}
 
 // A plain model of a walk, which lists its objects in order, and remembers nothing of other walks.
 pub fn objects_near(source: Graph, root: Int, depth: Int) -> List<Int> {

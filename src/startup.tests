@@ -1,14 +1,11 @@
 import ./baker
-import ./reach { unlimited }
 import ./report
-import ./samples { Pages, ShortDepth, objects_near, sparse_graph_of }
-
-type Use = read | write | walk | walk_to(ShortDepth)
+import ./samples { ObjectUse, Pages, sparse_graph_of }
 
 test "a startup uses what a plain model finds, and the pages that a load counts" (
   seed: u32,
   pages: Pages,
-  uses: List<(Use, u8)>,
+  uses: List<(ObjectUse, u8)>,
 ) {
   source = sparse_graph_of(seed)
   var startup = List<Step>(), expected = Usage {}
@@ -23,15 +20,8 @@ test "a startup uses what a plain model finds, and the pages that a load counts"
       continue
     }
 
-    (step, depth) = match use {
-      :read => (Step { action: :read(name) }, 0)
-      :write => (Step { action: :write(name) }, 0)
-      :walk => (Step { action: :walk(name, unlimited) }, source.objects.size)
-      :walk_to(given) => (Step { action: :walk(name, given) }, given)
-    }
-
-    startup.push(step)
-    for index in objects_near(source, root, depth) { expected.used.add(index) }
+    startup.push(Step { action: use.action(name) })
+    for index in use.objects(source, root) { expected.used.add(index) }
     if use == :write { expected.written.add(root) }
     expect usage_of(source, startup) == expected
   }

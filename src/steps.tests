@@ -1,9 +1,6 @@
 import ./baker
-import ./reach { unlimited }
 import ./report
-import ./samples { Pages, ShortDepth, Sketch, graph_of, objects_near }
-
-type Use = read | write | walk | walk_to(ShortDepth) | page | all_pages
+import ./samples { Pages, Sketch, Use, graph_of }
 
 // The model goes by the graph and its objects' offsets, and never looks at a chain.
 test "the report and the trace have the pages that a plain model uses and makes private" (
@@ -26,29 +23,13 @@ test "the report and the trace have the pages that a plain model uses and makes 
       continue
     }
 
-    run(edit loader, edit cache, match use {
-      :read => :read(name)
-      :write => :write(name)
-      :walk => :walk(name, unlimited)
-      :walk_to(depth) => :walk(name, depth)
-      :page => :page(Int(choice) % total)
-      :all_pages => :all_pages
-    })
-
+    run(edit loader, edit cache, use.action(name, page: Int(choice) % total))
     if use == :page { used.add(Int(choice) % total) }
     if use == :all_pages {
       for page in 0..total { used.add(page) }
     }
 
-    if use is :page | :all_pages { continue }
-
-    depth = match use {
-      :walk => objects.size
-      :walk_to(given) => given
-      else => 0
-    }
-
-    for reached in objects_near(source, index, depth) {
+    for reached in use.objects(source, index) {
       for at in 0..objects[reached].bytes.size {
         page = (baked.symbols[reached].offset + at) / pages.size
         used.add(page)
