@@ -91,6 +91,10 @@ for contents in '' 'boot loader'; do
   expect_saved old image
 done
 
+# As README.md warns, a stream that's opened read-only is overwritten in place.
+bake /dev/stdout '1< firmware'
+expect_saved image
+
 bake /dev/null ''
 expect_saved old
 bake /dev/fd/3 '3> /dev/null'

@@ -158,6 +158,65 @@ test "a dump is the same at any base, and bakes into the same image" with scenar
   })
 }
 
+test "deeper walks go on from earlier ones, at the highest base" with scenarios {
+  with_tool(() => {
+    write_file(
+      "tv.graph",
+      """
+        writable guide
+          ptr slots
+          zeros 120
+          ptr menu
+        readonly slots
+          null
+          null
+        readonly menu
+          ptr row
+        readonly row align 64
+          ptr volume
+          text "a\\"b"
+        writable volume
+          u8 20
+        """,
+    )
+    write_file("deep.steps", "walk guide 1\nwalk guide 1\nwalk guide 2\nwalk guide 0x100000000\n")
+    expect run_command("bake tv.graph -o tv.img --page-size 64")
+      == prints("5 objects in 6 pages of 64 bytes, 3 with pointers")
+    expect run_command("load tv.img --base 0xfffffffffffffe80 --steps deep.steps --trace")
+      == prints("""
+        page 1 at 0xfffffffffffffec0 is private
+          0xfffffffffffffec0 -> 0xfffffffffffffe80
+        page 2 at 0xffffffffffffff00 is shared
+        page 3 at 0xffffffffffffff40 is private
+          0xffffffffffffff40 -> 0xffffffffffffff48
+          0xffffffffffffff48 -> 0xffffffffffffff80
+        page 0 at 0xfffffffffffffe80 is shared
+        page 4 at 0xffffffffffffff80 is private
+          0xffffffffffffff80 -> 0xffffffffffffffc0
+        page 5 at 0xffffffffffffffc0 is shared
+        base            0xfffffffffffffe80
+        private pages   3 of 6 (3 fixed up, 0 only written)
+        shared pages    3 (3 read, 0 unused)
+        pointers fixed  4
+        """)
+    expect run_command("load tv.img --base 64 --write guide --dump") == prints("""
+      writable guide align 8
+        ptr slots
+        zeros 120
+        ptr menu
+      readonly slots align 8
+        zeros 16
+      readonly menu align 8
+        ptr row
+      readonly row align 64
+        ptr volume
+        hex 61226200
+      writable volume align 1
+        hex 14
+      """)
+  })
+}
+
 test "an image without pages, which older versions baked, still loads" with scenarios {
   with_tool(() => {
     write_file("old.img", concat([[0, 0x10, 0, 0, 0, 0, 0, 0], "OBJIMG01"]))

@@ -21,6 +21,17 @@ test "other mistakes are reported ahead of a lack of objects" with scenarios {
   })
 }
 
+test "a stray carriage return comes before bad text, unless it's in that text" with scenarios {
+  with_tool(() => {
+    write_file("cr.graph", "readonly a\n  text \"\\q\" # one\rtwo\n")
+    write_file("open.graph", "readonly a\n  text \"one\rtwo\n")
+    expect run_command("bake cr.graph -o cr.img")
+      == refuses("line 2: a line has to end in LF or CR LF, and not in CR alone")
+    expect run_command("bake open.graph -o open.img")
+      == refuses(`line 2: expected text in double quotes, whose only escapes are \", \\ and \n`)
+  })
+}
+
 test "bake reports the graph's mistakes, then the files' in order, then the steps'" with scenarios {
   with_tool(() => {
     write_file("one.graph", "readonly title\n  text \"Home\"\n")
@@ -55,6 +66,23 @@ test "bake reports the graph's mistakes, then the files' in order, then the step
   })
 }
 
+test "replacing a startup file comes before that file's other mistakes" with scenarios {
+  with_tool(() => {
+    write_file("boot.steps", "read nope\n")
+    expect run_command("bake tv.graph -o ./boot.steps --startup boot.steps")
+      == refuses("the image would replace its own startup file")
+    expect read_file("boot.steps") == "read nope\n"
+  })
+}
+
+test "a missing folder for the image doesn't hide a mistake in the layout" with scenarios {
+  with_tool(() => {
+    write_file("wide.graph", "readonly icon align 128\n  u8 1\n")
+    expect run_command("bake wide.graph -o missing/tv.img --page-size 64")
+      == refuses("object icon is aligned to more than a page")
+  })
+}
+
 test "a name that's too long for the image doesn't hide an input's mistake" with scenarios {
   with_tool(() => {
     out = "x".repeat(256)
@@ -79,6 +107,8 @@ test "load reports the image's mistakes, then the files' in order, then the step
       == refuses("the file isn't an image, or its end is missing")
     expect run_command("load small.img --base 1 --steps missing")
       == refuses("the base isn't a multiple of the page size")
+    expect run_command("load small.img --base 0xfffffffffffffe40 --steps missing")
+      == refuses("the image doesn't fit between the base and the end of the address space")
     expect load_small("--read logo --steps bad.steps --steps missing --steps none.steps")
       == refuses(`"missing": no such file or folder`)
     expect load_small("--steps bad.steps --steps none.steps --steps missing")
