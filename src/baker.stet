@@ -1,6 +1,6 @@
 // Bakes a graph into an image.
 
-import ./chain { Fixup, are_in_order, differ_only_at, is_chain }
+import ./chain { Fixup, are_in_order, is_chain }
 import ./graph { Graph, Object, Usage }
 import ./image { Image, Symbol }
 import ./image_file { has_valid_tables }

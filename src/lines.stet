@@ -36,6 +36,7 @@ pub type Reader {
   text_keyword: Str?,  // The one keyword that quoted text can follow, if there is one.
   line_number: Size = 0,
 }
+  // Each line takes at least a byte, so its number always fits in a Size.
   claim @line_number + @unread.size <= 1 << 56
 
 const blanks = ascii_set(" \t")
